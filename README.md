@@ -1,0 +1,3 @@
+# Color in the Pan
+
+Spend one summer tracing gold up a branching river. SPEC.md describes the game.

@@ -1,0 +1,65 @@
+// Gold is counted in whole grains, of three sizes. A grain leaves its vein coarse and rough, and
+// the river breaks it into flakes and then into specks.
+
+pub const coarse_mg = 50
+pub const flake_mg = 10
+pub const speck_mg = 2
+
+pub data Gold { coarse: Size = 0, flakes: Size = 0, specks: Size = 0 }
+
+pub fn Gold.mg(self) -> Int {
+  @coarse * coarse_mg + @flakes * flake_mg + @specks * speck_mg
+}
+
+pub fn Gold.is_empty(self) -> Bool { self == Gold {} }
+
+pub fn Gold.plus(self, other: Gold) -> Gold {
+  Gold {
+    coarse: @coarse + other.coarse,
+    flakes: @flakes + other.flakes,
+    specks: @specks + other.specks,
+  }
+}
+
+pub fn Gold.minus(self, other: Gold) -> Gold {
+  Gold {
+    coarse: @coarse - other.coarse,
+    flakes: @flakes - other.flakes,
+    specks: @specks - other.specks,
+  }
+}
+
+// One grain in every `parts` of each size, rounded down.
+pub fn Gold.one_in(self, parts: Int) -> Gold {
+  require parts >= 1
+
+  Gold { coarse: @coarse / parts, flakes: @flakes / parts, specks: @specks / parts }
+}
+
+// Whether these are the grains of `first` and `second` together, size for size.
+pub spec fn Gold.splits_into(self, first: Gold, second: Gold) -> Bool {
+  @coarse == first.coarse + second.coarse
+    and @flakes == first.flakes + second.flakes
+    and @specks == first.specks + second.specks
+}
+
+// Whether `other` has at least as many grains of each size.
+pub spec fn Gold.is_within(self, other: Gold) -> Bool {
+  @coarse <= other.coarse and @flakes <= other.flakes and @specks <= other.specks
+}
+
+// How gold looks at a glance, which tells how far it has come.
+pub type Texture = rough | worn | fine
+
+pub fn Gold.texture(self) -> Texture? {
+  if @is_empty() { return none }
+  if @coarse * coarse_mg * 2 >= @mg() { return :rough }
+  if @specks * speck_mg * 4 >= @mg() { :fine } else { :worn }
+}
+
+expect Gold { coarse: 1, flakes: 2, specks: 3 }.mg() == 76
+expect Gold {}.texture() is none
+expect Gold { coarse: 1, flakes: 5 }.texture() == :rough
+expect Gold { coarse: 1, flakes: 6 }.texture() == :worn
+expect Gold { flakes: 3, specks: 4 }.texture() == :worn
+expect Gold { flakes: 3, specks: 5 }.texture() == :fine

@@ -24,10 +24,10 @@ pub fn Bed.under(ground: Ground, edit rng: Rng) -> Bed {
 data Hold { coarse: Int, flakes: Int, specks: Int }
 
 table hold_of(ground: Ground) -> Hold {
-  :rapids => Hold { coarse: 10, flakes: 3, specks: 1 }
+  :rapids => Hold { coarse: 14, flakes: 4, specks: 1 }
   :bar    => Hold { coarse: 60, flakes: 12, specks: 3 }
   :ledge  => Hold { coarse: 140, flakes: 22, specks: 2 }
-  :bend   => Hold { coarse: 70, flakes: 50, specks: 28 }
+  :bend   => Hold { coarse: 70, flakes: 40, specks: 19 }
 }
 
 // How many grains in a hundred break into the next size, on the way from one site to the next.

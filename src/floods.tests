@@ -20,9 +20,10 @@ test "floods neither make nor lose gold" (
 test "over even ground, gold gets poorer and finer with distance" (seed: u32) {
   trail = trail_over([Ground.bar; 10], seed)
   for at in 1..10 { expect trail[at].mg() < trail[at - 1].mg() }
-  expect trail[0].texture() == :rough
-    and trail[4].texture() == :worn
-    and trail[9].texture() == :fine
+
+  var textures = trail.filter_map(gold => gold.texture())
+  textures.dedup()
+  expect textures == [:rough, :worn, :fine]
 }
 
 test "a slow bend far below the vein is richer than a bar much nearer" (seed: u32) {

@@ -7,7 +7,12 @@ pub const speck_mg = 2
 
 pub data Gold { coarse: Size = 0, flakes: Size = 0, specks: Size = 0 }
 
+// The weight in milligrams, for claims, whose sums can't overflow.
+pub spec fn Gold.weight(self) -> Int { 50 * @coarse + 10 * @flakes + 2 * @specks }
+
 pub fn Gold.mg(self) -> Int {
+  claim result == @weight()
+
   @coarse * coarse_mg + @flakes * flake_mg + @specks * speck_mg
 }
 

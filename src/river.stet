@@ -122,7 +122,11 @@ pub fn River.course(self, from: SiteId) -> List<SiteId> {
 
 // How many steps it is from one site to another, along the banks.
 pub fn River.steps_between(self, from: SiteId, to: SiteId) -> Size {
-  down = @course(from)
-  up = @course(to)
-  down.count(id => not up.has(id)) + up.count(id => not down.has(id))
+  claim (result == 0) == (from == to)
+
+  if from == to { return 0 }
+
+  // The site with the higher id can't be downstream from the other, so the way leads down from it.
+  below = @sites[max(from, to)].below else panic("only the mouth has nothing below it")
+  1 + @steps_between(below, min(from, to))
 }

@@ -1,0 +1,96 @@
+// A river with its hidden veins, and the gold that they've left in its gravel.
+import random { Rng }
+import ./deposit { Deposit, Washing }
+import ./floods { Bed }
+import ./gold { Gold }
+import ./river { River, SiteId }
+
+// Veins are in the hills, at least this many steps from the mouth.
+const hill_distance = 4
+
+// `shed` is what each flood wears from it.
+pub data Vein { site: SiteId, shed: Gold }
+
+pub spec fn is_at_or_below_vein(river: River, veins: [Vein], site: Int) -> Bool {
+  any vein in veins { river.flows(vein.site, site) }
+}
+
+pub type Goldfield {
+  pub readonly river: River,
+  pub readonly veins: List<Vein>,        // The mother lode comes first.
+  pub readonly deposits: List<Deposit>,  // One for each site.
+}
+  claim @deposits.size == @river.sites.size
+
+  // Gold lies only at a vein or downstream from one.
+  claim every site, deposit in @deposits {
+    deposit.placed == Gold {} or is_at_or_below_vein(@river, @veins, site)
+  }
+
+pub fn Goldfield.new(seed: u32) -> Goldfield {
+  claim every deposit in result.deposits { deposit.recovered == Gold {} }
+
+  var rng = random.new(seed)
+  river = River.generate(edit rng)
+  veins = hide_veins(river, edit rng)
+  var deposits = List<Deposit>()
+  for placed in settle(river, veins, edit rng) { deposits.push(Deposit.lay(placed, edit rng)) }
+  Goldfield { river, veins, deposits }
+}
+
+// One mother lode and two or three lesser veins, each on a stream of its own.
+fn hide_veins(river: River, edit rng: Rng) -> List<Vein> {
+  var hills = river.ids().filter(site => river.sites[site].distance >= hill_distance)
+  var veins = List<Vein>()
+  for _ in 0..rng.between(3, 4) {
+    site = rng.choice(hills) else panic("more than four streams reach the hills")
+    hills.retain(other => river.sites[other].stream != river.sites[site].stream)
+    grains = if veins.is_empty() { rng.between(50, 70) } else { rng.between(15, 35) }
+    veins.push(Vein { site, shed: Gold { coarse: grains, flakes: grains, specks: 2 * grains } })
+  }
+
+  veins
+}
+
+// The gold at each site once the floods are over. Grains don't get in each other's way, so each
+// vein's trail is worked out by itself, with the same floods over the same beds.
+fn settle(river: River, veins: [Vein], edit rng: Rng) -> List<Gold> {
+  claim result.size == river.sites.size
+  claim every site, gold in result { gold == Gold {} or is_at_or_below_vein(river, veins, site) }
+
+  history = floods.history(edit rng)
+  beds = river.sites.map(site => Bed.under(site.ground, edit rng))
+  var placed = List.filled(river.sites.size, Gold {})
+  for vein in veins {
+    course = river.course(vein.site)
+    trail = floods.carry(vein.shed, course.map(site => beds[site]), history)
+    for at, site in course { placed[site] = placed[site].plus(trail.settled[at]) }
+  }
+
+  placed
+}
+
+pub spec fn Goldfield.recovered_weight(self) -> Int {
+  @deposits.sum(deposit => deposit.recovered.weight())
+}
+
+// Whether this is the `earlier` field, with no grain added or moved. Some may have been recovered.
+pub spec fn Goldfield.is_within(self, earlier: Goldfield) -> Bool {
+  @river == earlier.river
+    and @veins == earlier.veins
+    and @deposits.size == earlier.deposits.size
+    and every site, deposit in @deposits {
+      deposit.placed == earlier.deposits[site].placed and deposit.is_within(earlier.deposits[site])
+    }
+}
+
+pub fn Goldfield.wash(edit self, site: SiteId, washing: Washing) -> Gold {
+  require site < @deposits.size
+
+  claim @is_within(old self)
+  claim @recovered_weight() == (old self).recovered_weight() + result.weight()
+  claim @deposits[site].recovered.splits_into(old @deposits[site].recovered, result)
+  claim every other, deposit in @deposits { other == site or deposit == (old @deposits)[other] }
+
+  @deposits[site].wash(washing)
+}

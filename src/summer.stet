@@ -1,0 +1,135 @@
+// The rules of a summer: what the player may do, what it costs, and what goes in the notebook.
+import ./deposit { Patch, Washing }
+import ./gold { Gold }
+import ./goldfield { Goldfield }
+import ./river { SiteId, mouth }
+
+pub const packed_meals = 150
+pub const packed_stakes = 3
+pub const packed_troughs = 2
+
+pub type Days = Int where it >= 1
+
+pub type Work = walk(SiteId) | pan(Patch) | stake | build | dig(Days)
+
+pub type Refusal =
+  | already_here
+  | already_staked
+  | out_of_stakes
+  | not_staked
+  | already_built
+  | out_of_nails
+  | too_few_meals
+
+// A step along the bank, a pan or a stake takes half a day and one meal. Heavy work is hungrier.
+pub const heavy_day_meals = 3
+pub const build_days = 3
+
+pub data Sample { site: SiteId, patch: Patch, gold: Gold }
+pub data Digging { site: SiteId, gold: Gold }  // One day's.
+
+// All that the player has and knows.
+pub data Prospector {
+  site: SiteId = mouth,
+  meals: Size = packed_meals,
+  half_days: Size = 0,
+  claims: List<SiteId> = [],
+  troughs: List<SiteId> = [],
+  samples: List<Sample> = [],
+  diggings: List<Digging> = [],
+}
+
+pub fn Prospector.pouch_mg(self) -> Int {
+  @samples.sum(sample => sample.gold.mg()) + @diggings.sum(digging => digging.gold.mg())
+}
+
+pub fn Prospector.heavy_days_left(self) -> Int { @meals / heavy_day_meals }
+
+pub type Summer { pub readonly field: Goldfield, pub readonly you: Prospector }
+  claim @you.meals <= packed_meals
+  claim @you.claims.size <= packed_stakes and @you.troughs.size <= packed_troughs
+
+  // The pouch holds exactly what has left the gravel.
+  claim @you.samples.sum(sample => sample.gold.weight())
+      + @you.diggings.sum(digging => digging.gold.weight())
+    == @field.recovered_weight()
+
+  // Troughs and diggings are only ever on the player's own claims.
+  claim every site in @you.troughs { @you.claims.has(site) }
+  claim every digging in @you.diggings { @you.claims.has(digging.site) }
+
+pub fn Summer.new(seed: u32) -> Summer { Summer { field: Goldfield(seed), you: Prospector {} } }
+
+pub fn Summer.is_over(self) -> Bool { @you.meals == 0 }
+
+fn Summer.refusal(self, work: Work) -> Refusal? {
+  is_staked = @you.claims.has(@you.site)
+  match work {
+    :walk(to) if to == @you.site => :already_here
+    :stake if is_staked => :already_staked
+    :stake if @you.claims.size == packed_stakes => :out_of_stakes
+    :build | :dig(_) if not is_staked => :not_staked
+    :build if @you.troughs.has(@you.site) => :already_built
+    :build if @you.troughs.size == packed_troughs => :out_of_nails
+    else => none
+  }
+}
+
+pub fn Summer.perform(edit self, work: Work) {
+  // Refused work costs nothing and changes nothing.
+  claim if fails { self == old self }
+
+  // Nothing is free, so every summer ends.
+  claim if succeeds { @you.meals < old @you.meals }
+
+  // Nobody is stranded with food that they can't use.
+  claim if work is :pan(_) and old @you.meals > 0 { succeeds }
+
+  // No work adds gold to the river, or moves any within it.
+  claim @field.is_within(old @field)
+
+  if @refusal(work) is some(reason) { fail reason }
+  match work {
+    :walk(to) => {
+      @you.spend_light(@field.river.steps_between(@you.site, to))
+      @you.site = to
+    }
+    :pan(patch) => {
+      @you.spend_light(1)
+      gold = @field.wash(@you.site, :pan(patch))
+      @you.samples.push(Sample { site: @you.site, patch, gold })
+    }
+    :stake => {
+      @you.spend_light(1)
+      @you.claims.push(@you.site)
+    }
+    :build => {
+      @you.spend_heavy(build_days)
+      @you.troughs.push(@you.site)
+    }
+    :dig(days) => {
+      @you.spend_heavy(days)
+      for _ in 0..days { @dig_one_day() }
+    }
+  }
+}
+
+fn Summer.dig_one_day(edit self) {
+  require @you.claims.has(@you.site)
+
+  washing: Washing = if @you.troughs.has(@you.site) { :trough } else { :by_hand }
+  gold = @field.wash(@you.site, washing)
+  @you.diggings.push(Digging { site: @you.site, gold })
+}
+
+fn Prospector.spend_light(edit self, half_days: Size) {
+  if half_days > @meals { fail Refusal.too_few_meals }
+  @meals -= half_days
+  @half_days += half_days
+}
+
+fn Prospector.spend_heavy(edit self, days: Days) {
+  if days > @heavy_days_left() { fail Refusal.too_few_meals }
+  @meals -= days * heavy_day_meals
+  @half_days += days * 2
+}

@@ -1,0 +1,68 @@
+// Answers each line that the player types. It uses no ports.
+import ./deposit { Patch }
+import ./narration
+import ./orders { Order }
+import ./summer { Prospector, Summer, Work }
+
+pub type Game { summer: Summer, has_gone_home: Bool = false }
+
+pub fn Game.new(seed: u32) -> Game { Game { summer: Summer(seed) } }
+
+pub fn Game.is_over(self) -> Bool { @has_gone_home or @summer.is_over() }
+
+pub fn Game.answer(edit self, line: Str) -> Text {
+  order = orders.read(line, @summer.field.river) catch mistake { return mistake.advice }
+  @obey(order)
+}
+
+fn Game.obey(edit self, order: Order) -> Text {
+  river = @summer.field.river
+  you = @summer.you
+  match order {
+    :go(site) => @work(:walk(site))
+    :up => {
+      // A stream's own sites come before its branches', so at a fork this keeps to the stream.
+      site = river.above(you.site).first() else return "The stream begins here."
+      @work(:walk(site))
+    }
+    :down => {
+      site = river.sites[you.site].below else return "Only the sea lies below. Type home to leave."
+      @work(:walk(site))
+    }
+    :pan(patch) => @work(:pan(patch else least_panned(you)))
+    :stake => @work(:stake)
+    :build => @work(:build)
+    :dig(days) => @work(:dig(days))
+    :look => @look()
+    :help => narration.help()
+    :home => {
+      @has_gone_home = true
+      "You load the mule and turn for home."
+    }
+  }
+}
+
+fn least_panned(you: Prospector) -> Patch {
+  here = you.samples.filter(sample => sample.site == you.site)
+  Patch.all.min_by(patch => here.count(sample => sample.patch == patch))
+    else panic("there are patches")
+}
+
+fn Game.work(edit self, work: Work) -> Text {
+  @summer.perform(work) catch reason { return narration.refusal(reason, @summer.you) }
+  @with_status(narration.outcome(@summer.field.river, @summer.you, work))
+}
+
+pub fn Game.look(self) -> Text {
+  @with_status(narration.surroundings(@summer.field.river, @summer.you))
+}
+
+fn Game.with_status(self, text: Str) -> Text {
+  if @summer.is_over() {
+    return "{text}\nThat was the last of your provisions. It's time to go home."
+  }
+
+  "{text}\n{narration.status(@summer.field.river, @summer.you)}"
+}
+
+pub fn Game.ending(self) -> Text { "You take home {narration.weight(@summer.you.pouch_mg())}." }

@@ -1,0 +1,30 @@
+fn last_answer(lines: [Str]) -> Text {
+  var game = Game(7), answer = ""
+  for line in lines { answer = game.answer(line) }
+  answer
+}
+
+test "up keeps to the stream past every fork, and both ends stop a walk" {
+  expect last_answer(["up"; 8]).contains("| at A9 | 142 meals |")
+  expect last_answer(["up"; 9]) == "The stream begins here."
+  expect last_answer(["up", "up", "down"]).contains("| at A2 | 147 meals |")
+  expect last_answer(["down"]).starts_with("Only the sea")
+}
+
+test "pans try each patch in turn" {
+  expect last_answer(["pan"]).contains("from the head")
+  expect last_answer(["pan", "pan"]).contains("from the middle")
+  expect last_answer(["pan middle", "pan", "pan"]).contains("from the tail")
+  expect last_answer(["pan", "up", "pan"]).contains("from the head")
+}
+
+test "mistakes, refusals and looking around cost nothing" {
+  var game = Game(7)
+  _ = game.answer(each("dance", "dig", "build", "go a1", "down", "look", "help"))
+  expect game == Game(7)
+}
+
+test "a dig that's too long says how much food is left" {
+  expect last_answer(["stake", "dig 50"])
+    == "Too few meals. You have food for 149 steps or pans, or 49 days of heavy work."
+}

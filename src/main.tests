@@ -1,0 +1,30 @@
+// These tests run the real main on a simulated machine.
+import server/scenarios { becomes_true, run_command, start_command }
+
+fn with_game(scene: fn()) { scenarios.run(main, autostart: false, scene) }
+
+test "a summer ends by going home, by eating the last meal, or with the input" with scenarios {
+  input = each("home\npan\n", "go a3\nstake\ndig 49\npan\n", "", "\n  \r\nlook")
+  with_game(() => {
+    ran = run_command("--seed 7", input: input)
+    expect ran.exit_code == 0 and ran.stderr == "" and ran.stdout.ends_with("\n")
+    expect ran.stdout.count("You take home") == 1 and not ran.stdout.contains("You swirl")
+  })
+}
+
+test "each line is answered before the next is typed" with scenarios {
+  with_game(() => {
+    process = start_command("", has_terminal: true)
+    process.type_text("pan\n")
+    expect becomes_true(1s, () => process.terminal_output().contains("149 meals"))
+    process.type_bytes([0xff, '\n'])
+    expect becomes_true(1s, () => process.terminal_output().contains("no order I know"))
+    process.type_text("home\n")
+    expect process.wait_for_exit(1s) == 0
+  })
+}
+
+test "a seed that's out of range is refused" with scenarios {
+  seed = each("-1", "4294967296", "gold")
+  with_game(() => { expect run_command("--seed {seed}").exit_code == 2 })
+}

@@ -1,0 +1,164 @@
+// What the player is told during the summer. It's given the river and what the player knows, and
+// never the goldfield, so it can't give a secret away.
+import unicode/wrapping
+import ./gold { Gold, Texture }
+import ./river { Ground, River, SiteId }
+import ./summer {
+  Prospector, Refusal, Sample, Work, build_days, heavy_day_meals, packed_meals, packed_stakes,
+  packed_troughs,
+}
+
+pub fn paragraph(text: Str) -> Text {
+  wrapping.at_spaces(text, 78.0, words => F64(words.char_count())).join("\n")
+}
+
+// Milligrams, or from one gram up, grams rounded down to a tenth.
+pub fn weight(mg: Int) -> Text {
+  if mg < 1000 { "{mg} mg" } else { "{(mg / 1000).with_commas()}.{mg % 1000 / 100} g" }
+}
+
+pub fn opening(seed: u32) -> Text {
+  "COLOR IN THE PAN, river no. {seed}\n\n" + paragraph(
+    """
+      Somewhere in these hills are a few veins of gold, and floods have been
+      carrying their grains downstream for ages. You have one summer to find where
+      it lies. Your mule carries {packed_meals} meals, {packed_stakes} claim stakes and the nails for
+      {packed_troughs} troughs. Every meal that you eat while looking is one you can't eat while digging.
+      """.replace("\n", " ")
+  )
+}
+
+pub fn help() -> Text {
+  """
+    go B2, up, down  walk the banks                      1 meal a step
+    pan              sample the gravel                   1 meal
+    stake            claim this site, so you may dig it  1 meal
+    build            build a trough on your claim        {build_days * heavy_day_meals} meals
+    dig, dig 5       work your claim for some days       {heavy_day_meals} meals a day
+    look, help       take stock                          free
+    home             end the summer                      free
+
+    Gold only travels downstream, so at a fork, try both branches. Rough grains
+    mean a vein within two steps. Ledges catch coarse gold, slow bends catch all
+    kinds even far from a vein, and rapids hold next to nothing. Gravel is uneven:
+    pans try its head, middle and tail in turn, or you can choose, as in pan tail.
+    A trough washes three times what you can by hand, but no gravel ever refills.
+    """
+}
+
+pub fn status(river: River, you: Prospector) -> Text {
+  time = if you.half_days % 2 == 0 { "morning" } else { "afternoon" }
+  parts = [
+    "Day {you.half_days / 2 + 1}, {time}",
+    "at {river.label(you.site)}",
+    you.meals.with_noun("meal", "meals"),
+    (packed_stakes - you.claims.size).with_noun("stake", "stakes"),
+    "nails for {packed_troughs - you.troughs.size}",
+    "pouch {weight(you.pouch_mg())}",
+  ]
+  "[{parts.join(" | ")}]"
+}
+
+table scenery(ground: Ground) -> Str {
+  :rapids => "White water scours a chute of bare boulders."
+  :bar    => "The stream chatters past a long bar of gravel."
+  :ledge  => "Water slides over a bedrock ledge, its cracks packed with grit."
+  :bend   => "The current slows around a wide bend, and drops what it carries."
+}
+
+pub fn site_name(river: River, id: SiteId) -> Text {
+  "{river.label(id)} ({river.sites[id].ground.title})"
+}
+
+pub fn surroundings(river: River, you: Prospector) -> Text {
+  site = river.sites[you.site]
+  var scene = "{site.label()}, on the {site.stream.title}. {scenery(site.ground)}"
+  if you.claims.has(you.site) { scene.add(" This is your claim.") }
+  if you.troughs.has(you.site) { scene.add(" Your trough stands ready.") }
+
+  upstream = match river.above(you.site).map(id => site_name(river, id)) {
+    [] => "only a spring"
+    names => names.join(", or the fork to ")
+  }
+
+  downstream = if site.below is some(id) { site_name(river, id) } else { "the sea" }
+  "{paragraph(scene)}\n  Up:   {upstream}\n  Down: {downstream}"
+}
+
+// Tells of work that has just been done.
+pub fn outcome(river: River, you: Prospector, work: Work) -> Text {
+  match work {
+    :walk(_) => surroundings(river, you)
+    :pan(_) => panned(you.samples.last() else panic("a pan leaves a sample"))
+    :stake =>
+      "You drive a stake and carve your name on it. {river.label(you.site)} is yours to dig."
+    :build => "After {build_days} days of sawing and hammering, water runs down your trough."
+    :dig(days) => dug(you, days)
+  }
+}
+
+table impression(texture: Texture) -> Str {
+  :rough => "It's rough and jagged, with quartz still clinging. A vein is close."
+  :worn  => "It's worn flat and smooth. This gold has tumbled some way."
+  :fine  => "Much of it is fine as flour, the kind that travels far."
+}
+
+fn grains(gold: Gold) -> Text {
+  var kinds = List<Text>()
+  if gold.coarse > 0 {
+    kinds.push(gold.coarse.with_noun("coarse grain", "coarse grains"))
+  }
+
+  if gold.flakes > 0 { kinds.push(gold.flakes.with_noun("flake", "flakes")) }
+  if gold.specks > 0 { kinds.push(gold.specks.with_noun("speck", "specks")) }
+  kinds.join(", ")
+}
+
+table glint(mg: Int) -> Str {
+  0..=59    => "A trace of color"
+  60..=299  => "Color"
+  300..=799 => "Good color"
+  else      => "A yellow crescent rims the pan"
+}
+
+fn panned(sample: Sample) -> Text {
+  start = "You swirl gravel from the {sample.patch.name} down to black sand."
+  texture = sample.gold.texture() else return "{start} No color."
+  mg = sample.gold.mg()
+  "{start}\n{paragraph("{glint(mg)}: {grains(sample.gold)}. In all, {mg} mg.")}\n{impression(texture)}"
+}
+
+fn dug(you: Prospector, days: Size) -> Text {
+  tool = if you.troughs.has(you.site) { "through the trough" } else { "by hand" }
+  yields = you.diggings.last_items(days).map(digging => digging.gold.mg())
+  var text = "You dig for {days.with_noun("day", "days")}, and wash {weight(yields.sum())} {tool}."
+  if days > 1 and yields.sum() > 0 {
+    text.add(" Day by day: {yields.map(mg => weight(mg)).join(", ")}.")
+  }
+
+  if yields.last() == 0 { text.add(" There's nothing to be had here that way.") }
+  paragraph(text)
+}
+
+pub fn refusal(reason: Refusal, you: Prospector) -> Text {
+  match reason {
+    :already_here => "You're already there."
+    :already_staked => "This site is already your claim."
+    :out_of_stakes => "You've driven all of your stakes."
+    :not_staked => "You can only dig or build on a claim that you've staked."
+    :already_built => "You already have a trough here."
+    :out_of_nails => "You have no nails left for another trough."
+    :too_few_meals => {
+      light = you.meals.with_noun("step or pan", "steps or pans")
+      heavy = you.heavy_days_left().with_noun("day", "days")
+      "Too few meals. You have food for {light}, or {heavy} of heavy work."
+    }
+  }
+}
+
+test weight {
+  0         => "0 mg"
+  999       => "999 mg"
+  1000      => "1.0 g"
+  1_234_599 => "1,234.5 g"
+}

@@ -1,0 +1,46 @@
+// Reads a line that the player typed.
+import ./deposit { Patch }
+import ./river { River, SiteId }
+import ./summer { Days }
+
+pub type Order =
+  | go(SiteId)
+  | up
+  | down
+  | pan(Patch?)
+  | stake
+  | build
+  | dig(Days)
+  | look
+  | help
+  | home
+
+pub table Mistake | advice: Str {
+  unknown         | "That's no order I know. Type help for the list."
+  bad_site        | "Go where? Name a site on the river, as in: go B2"
+  bad_patch       | "Pan the head, the middle or the tail of the gravel, or just type pan."
+  bad_days        | "Dig for how many days? Give a number that a summer can hold, as in: dig 5"
+}
+
+pub fn read(line: Str, river: River) -> Order {
+  lowered = line.lower_ascii()
+  match lowered.words().list() {
+    ["up" | "u"] | ["go", "up"] => :up
+    ["down" | "d"] | ["go", "down"] => :down
+    ["home" | "quit"] | ["go", "home"] => :home
+    ["go", label] => :go(river.find(label) else fail Mistake.bad_site)
+    ["go", ..] => fail Mistake.bad_site
+    ["pan" | "p"] => :pan(none)
+    ["pan" | "p", name] => :pan(Patch.from_name(name) else fail Mistake.bad_patch)
+    ["stake" | "claim"] | ["stake", "claim"] => :stake
+    ["build"] | ["build", "trough"] => :build
+    ["dig"] => :dig(1)
+    ["dig", number] => :dig(read_days(number) else fail Mistake.bad_days)
+    ["look" | "l"] => :look
+    ["help" | "?"] => :help
+    [label] => :go(river.find(label) else fail Mistake.unknown)
+    else => fail Mistake.unknown
+  }
+}
+
+fn read_days(number: Str) -> Days? { Days.of(try number.to_int()) }

@@ -1,0 +1,28 @@
+import random
+
+fn order(line: Str) -> Order {
+  var rng = random.new(7)
+  read(line, River.generate(edit rng))
+}
+
+test order {
+  "go a3"       => :go(2)
+  "  GO \t A3 " => :go(2)
+  "A1"          => :go(0)
+  "go up"       => :up
+  "d"           => :down
+  "pan"         => :pan(none)
+  "pan Tail"    => :pan(:tail)
+  "stake claim" => :stake
+  "build"       => :build
+  "dig"         => :dig(1)
+  "dig 12"      => :dig(12)
+  "go home"     => :home
+}
+
+test "a mistake gets advice about that order" {
+  expect order(each("dance", "Z9", "stake A2", "dig 1 2")) fails :unknown
+  expect order(each("go", "go Z9", "go A0", "go A1 A2")) fails :bad_site
+  expect order("pan 3") fails :bad_patch
+  expect order(each("dig 0", "dig -1", "dig 1.5", "dig 99999999999999999999")) fails :bad_days
+}

@@ -1,6 +1,7 @@
 // Answers each line that the player types. It uses no ports.
 import ./deposit { Patch }
 import ./narration
+import ./notebook
 import ./orders { Order }
 import ./summer { Prospector, Summer, Work }
 
@@ -34,6 +35,8 @@ fn Game.obey(edit self, order: Order) -> Text {
     :build => @work(:build)
     :dig(days) => @work(:dig(days))
     :look => @look()
+    :map => @with_status(notebook.map(river, you))
+    :notes => notebook.notes(river, you)
     :help => narration.help()
     :home => {
       @has_gone_home = true
@@ -43,7 +46,7 @@ fn Game.obey(edit self, order: Order) -> Text {
 }
 
 fn least_panned(you: Prospector) -> Patch {
-  here = you.samples.filter(sample => sample.site == you.site)
+  here = you.samples_at(you.site)
   Patch.all.min_by(patch => here.count(sample => sample.patch == patch))
     else panic("there are patches")
 }

@@ -20,7 +20,7 @@ test "pans try each patch in turn" {
 
 test "mistakes, refusals and looking around cost nothing" {
   var game = Game(7)
-  _ = game.answer(each("dance", "dig", "build", "go a1", "down", "look", "help"))
+  _ = game.answer(each("dance", "dig", "build", "go a1", "down", "look", "help", "map", "notes"))
   expect game == Game(7)
 }
 

@@ -35,7 +35,8 @@ pub fn help() -> Text {
     stake            claim this site, so you may dig it  1 meal
     build            build a trough on your claim        {build_days * heavy_day_meals} meals
     dig, dig 5       work your claim for some days       {heavy_day_meals} meals a day
-    look, help       take stock                          free
+    map, notes       open your field notebook            free
+    look, help       look around, or read this again     free
     home             end the summer                      free
 
     Gold only travels downstream, so at a fork, try both branches. Rough grains

@@ -12,12 +12,14 @@ pub type Order =
   | build
   | dig(Days)
   | look
+  | map
+  | notes
   | help
   | home
 
 pub table Mistake | advice: Str {
   unknown         | "That's no order I know. Type help for the list."
-  bad_site        | "Go where? Name a site on the river, as in: go B2"
+  bad_site        | "Go where? Name a site on the map, as in: go B2"
   bad_patch       | "Pan the head, the middle or the tail of the gravel, or just type pan."
   bad_days        | "Dig for how many days? Give a number that a summer can hold, as in: dig 5"
 }
@@ -37,6 +39,8 @@ pub fn read(line: Str, river: River) -> Order {
     ["dig"] => :dig(1)
     ["dig", number] => :dig(read_days(number) else fail Mistake.bad_days)
     ["look" | "l"] => :look
+    ["map" | "m"] => :map
+    ["notes" | "notebook" | "n"] => :notes
     ["help" | "?"] => :help
     [label] => :go(river.find(label) else fail Mistake.unknown)
     else => fail Mistake.unknown

@@ -43,6 +43,10 @@ pub fn Prospector.pouch_mg(self) -> Int {
   @samples.sum(sample => sample.gold.mg()) + @diggings.sum(digging => digging.gold.mg())
 }
 
+pub fn Prospector.samples_at(self, site: SiteId) -> List<Sample> {
+  @samples.filter(sample => sample.site == site)
+}
+
 pub fn Prospector.heavy_days_left(self) -> Int { @meals / heavy_day_meals }
 
 pub type Summer { pub readonly field: Goldfield, pub readonly you: Prospector }

@@ -1,0 +1,60 @@
+// The field notebook: a map of the player's samples, and a list of them. Like the narration, it's
+// never given the goldfield.
+import unicode
+import ./chart { Marks }
+import ./deposit { Patch }
+import ./gold { Gold }
+import ./narration { weight }
+import ./river { River, SiteId }
+import ./summer { Prospector }
+
+pub fn map(river: River, you: Prospector) -> Text {
+  drawing = chart.draw(river, site => Marks {
+    pin: if site == you.site { '@' } else { none },
+    caption: "{claim_mark(you, site)}{reading(you, site)}",
+  })
+
+  key = "@ you   + claim   # trough   120r: 120 mg a pan, r rough, w worn, f fine"
+  "{drawing}\n\n{chart.legend}\n{key}"
+}
+
+pub fn claim_mark(you: Prospector, site: SiteId) -> Char {
+  if you.troughs.has(site) { '#' } else if you.claims.has(site) { '+' } else { ' ' }
+}
+
+// The average pan at a site, with the initial of its texture.
+fn reading(you: Prospector, site: SiteId) -> Text {
+  samples = you.samples_at(site)
+  if samples.is_empty() { return "" }
+
+  var total = Gold {}
+  for sample in samples { total = total.plus(sample.gold) }
+  texture = total.texture() else return " 0"
+  "{total.mg().ceil_div(samples.size)}{texture.name[..1]}"
+}
+
+pub fn notes(river: River, you: Prospector) -> Text {
+  var rows: List<List<Text>> = [["Site", "Ground", "Head", "Middle", "Tail", "Dug"]]
+  for id, site in river.sites {
+    if you.samples_at(id).is_empty() and not you.claims.has(id) { continue }
+    var row: List<Text> = ["{site.label()}{claim_mark(you, id)}", site.ground.title]
+    for patch in Patch.all { row.push(latest_pan(you, id, patch)) }
+    row.push(total_dug(you, id))
+    rows.push(row)
+  }
+
+  if rows.size == 1 { return "Your notebook is empty. Pan some gravel first." }
+  "The latest pan from each patch:\n{unicode.format_table(rows, []).trim_end()}"
+}
+
+fn latest_pan(you: Prospector, site: SiteId, patch: Patch) -> Text {
+  samples = you.samples_at(site)
+  sample = samples.last_where(each => each.patch == patch) else return "-"
+  texture = sample.gold.texture() else return "no color"
+  "{sample.gold.mg()} mg {texture.name}"
+}
+
+fn total_dug(you: Prospector, site: SiteId) -> Text {
+  days = you.diggings.filter(digging => digging.site == site)
+  if days.is_empty() { "-" } else { weight(days.sum(day => day.gold.mg())) }
+}

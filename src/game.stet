@@ -1,13 +1,14 @@
 // Answers each line that the player types. It uses no ports.
+import ./autumn
 import ./deposit { Patch }
 import ./narration
 import ./notebook
 import ./orders { Order }
 import ./summer { Prospector, Summer, Work }
 
-pub type Game { summer: Summer, has_gone_home: Bool = false }
+pub type Game { seed: u32, summer: Summer, has_gone_home: Bool = false }
 
-pub fn Game.new(seed: u32) -> Game { Game { summer: Summer(seed) } }
+pub fn Game.new(seed: u32) -> Game { Game { seed, summer: Summer(seed) } }
 
 pub fn Game.is_over(self) -> Bool { @has_gone_home or @summer.is_over() }
 
@@ -68,4 +69,6 @@ fn Game.with_status(self, text: Str) -> Text {
   "{text}\n{narration.status(@summer.field.river, @summer.you)}"
 }
 
-pub fn Game.ending(self) -> Text { "You take home {narration.weight(@summer.you.pouch_mg())}." }
+pub fn Game.ending(self) -> Text {
+  "{autumn.report(Summer(@seed), @summer)}\n\nTo try this river again, run with --seed {@seed}"
+}

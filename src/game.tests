@@ -28,3 +28,23 @@ test "a dig that's too long says how much food is left" {
   expect last_answer(["stake", "dig 50"])
     == "Too few meals. You have food for 149 steps or pans, or 49 days of heavy work."
 }
+
+test "any orders can be played through to autumn, in lines that fit a terminal" (
+  seed: u32,
+  given: List<Order>,
+) {
+  var game = Game(seed)
+  sites = game.summer.field.river.sites.size
+  for order in given {
+    answer = game.obey(if order is :go(site) { :go(site % sites) } else { order })
+    expect answer.lines().all(line => line.char_count() < 80)
+    if game.summer.is_over() { break }
+  }
+
+  expect game.ending().lines().all(line => line.char_count() < 80)
+}
+
+test "the status line fits a terminal with a heavy pouch" {
+  answer = last_answer(["a4", "stake", "dig 14"])
+  expect answer.ends_with(" g]") and answer.lines().all(line => line.char_count() < 80)
+}

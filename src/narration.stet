@@ -39,8 +39,8 @@ pub fn help() -> Text {
     look, help       look around, or read this again     free
     home             end the summer                      free
 
-    Gold only travels downstream, so at a fork, try both branches. Rough grains
-    mean a vein within two steps. Ledges catch coarse gold, slow bends catch all
+    Gold only travels downstream, so at a fork, try both branches. A rough pan
+    means a vein within two steps. Ledges catch coarse gold, slow bends catch all
     kinds even far from a vein, and rapids hold next to nothing. Gravel is uneven:
     pans try its head, middle and tail in turn, or you can choose, as in pan tail.
     A trough washes three times what you can by hand, but no gravel ever refills.
@@ -48,13 +48,13 @@ pub fn help() -> Text {
 }
 
 pub fn status(river: River, you: Prospector) -> Text {
-  time = if you.half_days % 2 == 0 { "morning" } else { "afternoon" }
+  troughs_left = (packed_troughs - you.troughs.size).with_noun("trough", "troughs")
   parts = [
-    "Day {you.half_days / 2 + 1}, {time}",
+    "Day {you.half_days / 2 + 1}",
     "at {river.label(you.site)}",
     you.meals.with_noun("meal", "meals"),
     (packed_stakes - you.claims.size).with_noun("stake", "stakes"),
-    "nails for {packed_troughs - you.troughs.size}",
+    "nails for {troughs_left}",
     "pouch {weight(you.pouch_mg())}",
   ]
   "[{parts.join(" | ")}]"

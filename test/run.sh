@@ -8,3 +8,20 @@ set -e
 "$PROGRAM" --seed 7 < /dev/null > first
 "$PROGRAM" --seed 7 < /dev/null > second
 cmp first second
+
+# A short season on river 7, whose mother lode is at F4.
+printf 'go f4\npan\nstake\nbuild\ndig 10\nmap\nnotes\nhome\n' | "$PROGRAM" --seed 7 > out
+grep -q 'through the trough' out
+grep -q '@(F4) Fox' out
+grep -q 'The mother lode was at F4' out
+grep -q '^You take home 2[0-9][0-9]\.[0-9] g of gold' out
+
+# The longest summer spends every meal on a pan.
+yes pan | head -n 200 | "$PROGRAM" --seed 4294967295 > out
+test "$(grep -c 'You swirl' out)" = 150
+grep -q 'last of your provisions' out
+
+# A line of ten megabytes is just another mistake.
+{ head -c 10000000 /dev/zero | tr '\0' x; printf '\npan\n'; } | "$PROGRAM" > out
+grep -q 'no order I know' out
+grep -q '149 meals' out

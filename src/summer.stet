@@ -39,7 +39,13 @@ pub data Prospector {
   diggings: List<Digging> = [],
 }
 
+pub spec fn Prospector.pouch_weight(self) -> Int {
+  @samples.sum(sample => sample.gold.weight()) + @diggings.sum(digging => digging.gold.weight())
+}
+
 pub fn Prospector.pouch_mg(self) -> Int {
+  claim result == @pouch_weight()
+
   @samples.sum(sample => sample.gold.mg()) + @diggings.sum(digging => digging.gold.mg())
 }
 
@@ -54,9 +60,7 @@ pub type Summer { pub readonly field: Goldfield, pub readonly you: Prospector }
   claim @you.claims.size <= packed_stakes and @you.troughs.size <= packed_troughs
 
   // The pouch holds exactly what has left the gravel.
-  claim @you.samples.sum(sample => sample.gold.weight())
-      + @you.diggings.sum(digging => digging.gold.weight())
-    == @field.recovered_weight()
+  claim @you.pouch_weight() == @field.recovered_weight()
 
   // Troughs and diggings are only ever on the player's own claims.
   claim every site in @you.troughs { @you.claims.has(site) }

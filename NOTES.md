@@ -15,3 +15,21 @@
 5. All work costs provisions, I can't spend what I don't have, and a refused order costs nothing.
 6. The clues are honest: rough gold means that a vein is near, and following it pays.
 7. Until autumn, I'm told only about the gold that I've washed myself.
+
+## Other rules that a player would notice
+- Provisions are the only clock. Summer ends with the last meal, on `home` or `quit`, or when the
+  input ends, and autumn is shown each time. The way home is free, and nothing is saved.
+- A step, a pan or a stake takes half a day, and a trough takes three days.
+- Work that needs more meals than are left is refused whole, and not done in part.
+- Stakes and troughs can't be moved.
+- The shape of the river and each site's ground are known from the start.
+- There are three or four veins, each on its own stream, at least four steps from the mouth.
+- At a fork, `up` keeps to the same stream. A site's label alone means `go` there.
+- Orders can be in either case, and blank lines are ignored. `u`, `d`, `p`, `l`, `m` and `n` are short
+  for `up`, `down`, `pan`, `look`, `map` and `notes`.
+- A plain `pan` tries the patch that has been panned least.
+- The map shows the average of every pan at a site, and the notes show the latest from each patch.
+- Weights from a gram up are shown rounded down to a tenth. The maps round up, so that a trace of
+  gold never looks like none.
+- Autumn measures the pouch against a summer with troughs at the two richest sites. That isn't always
+  the best plan, so more than 100% is possible.

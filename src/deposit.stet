@@ -92,6 +92,8 @@ pub proof fn reworking_never_pays_more(earlier: Deposit, later: Deposit, washing
 
   smaller_share(washing, :head, earlier.left_in(:head), later.left_in(:head))
   smaller_share(washing, :middle, earlier.left_in(:middle), later.left_in(:middle))
+
+  // The prover can find this last one itself, but the argument is the same for all three patches.
   smaller_share(washing, :tail, earlier.left_in(:tail), later.left_in(:tail))
 }
 

@@ -27,6 +27,9 @@
 - At a fork, `up` keeps to the same stream. A site's label alone means `go` there.
 - Orders can be in either case, and blank lines are ignored. `u`, `d`, `p`, `l`, `m` and `n` are short
   for `up`, `down`, `pan`, `look`, `map` and `notes`.
+- A pan looks rough if half of its weight is coarse and a vein is at most two steps upstream.
+  Otherwise it's fine if a quarter of its weight is specks, or else worn. The map judges a site's pans
+  together, but calls them rough only if one of them was.
 - A plain `pan` tries the patch that has been panned least.
 - The map shows the average of every pan at a site, and the notes show the latest from each patch.
 - Weights from a gram up are shown rounded down to a tenth. The maps round up, so that a trace of

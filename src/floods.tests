@@ -21,12 +21,12 @@ test "over even ground, gold gets poorer and finer with distance" (seed: u32) {
   trail = trail_over([Ground.bar; 10], seed)
   for at in 1..10 { expect trail[at].mg() < trail[at - 1].mg() }
 
-  var textures = trail.filter_map(gold => gold.texture())
+  var textures = trail.filter_map(gold => gold.texture(may_be_rough: true))
   textures.dedup()
   expect textures == [:rough, :worn, :fine]
 }
 
 test "a slow bend far below the vein is richer than a bar much nearer" (seed: u32) {
   trail = trail_over([:bar, :bar, :bar, :bar, :bar, :bar, :bar, :bend], seed)
-  expect trail[7].mg() > trail[3].mg() and trail[7].texture() == :fine
+  expect trail[7].mg() > trail[3].mg() and trail[7].texture(may_be_rough: true) == :fine
 }

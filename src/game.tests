@@ -48,3 +48,15 @@ test "the status line fits a terminal with a heavy pouch" {
   answer = last_answer(["a4", "stake", "dig 14"])
   expect answer.ends_with(" g]") and answer.lines().all(line => line.char_count() < 80)
 }
+
+// Each site is three steps below a vein, and its last pan is half coarse only through rounding.
+test "worked-out gravel doesn't look rough far from a vein" {
+  (seed, site, trough_days, pans) = each((942, "c2", 0, 135), (3623, "a6", 2, 86))
+  var game = Game(u32(seed)), answer = game.answer(site)
+  if trough_days > 0 {
+    for line in ["stake", "build", "dig {trough_days}"] { _ = game.answer(line) }
+  }
+
+  for _ in 0..pans { answer = game.answer("pan tail") }
+  expect answer.contains("1 coarse grain, 4 flakes, 3 specks. In all, 96 mg.\nIt's worn")
+}

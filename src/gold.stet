@@ -56,15 +56,17 @@ pub spec fn Gold.is_within(self, other: Gold) -> Bool {
 // How gold looks at a glance, which tells how far it has come.
 pub type Texture = rough | worn | fine
 
-pub fn Gold.texture(self) -> Texture? {
+// The mix of grains can't be trusted alone, since a pan of only a few may be half coarse by chance.
+pub fn Gold.texture(self, may_be_rough: Bool) -> Texture? {
   if @is_empty() { return none }
-  if @coarse * coarse_mg * 2 >= @mg() { return :rough }
+  if may_be_rough and @coarse * coarse_mg * 2 >= @mg() { return :rough }
   if @specks * speck_mg * 4 >= @mg() { :fine } else { :worn }
 }
 
 expect Gold { coarse: 1, flakes: 2, specks: 3 }.mg() == 76
-expect Gold {}.texture() is none
-expect Gold { coarse: 1, flakes: 5 }.texture() == :rough
-expect Gold { coarse: 1, flakes: 6 }.texture() == :worn
-expect Gold { flakes: 3, specks: 4 }.texture() == :worn
-expect Gold { flakes: 3, specks: 5 }.texture() == :fine
+expect Gold {}.texture(may_be_rough: true) is none
+expect Gold { coarse: 1, flakes: 5 }.texture(may_be_rough: true) == :rough
+expect Gold { coarse: 1, flakes: 5 }.texture(may_be_rough: false) == :worn
+expect Gold { coarse: 1, flakes: 6 }.texture(may_be_rough: true) == :worn
+expect Gold { flakes: 3, specks: 4 }.texture(may_be_rough: true) == :worn
+expect Gold { flakes: 3, specks: 5 }.texture(may_be_rough: true) == :fine

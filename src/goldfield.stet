@@ -2,11 +2,14 @@
 import random { Rng }
 import ./deposit { Deposit, Washing }
 import ./floods { Bed }
-import ./gold { Gold }
+import ./gold { Gold, Texture }
 import ./river { River, SiteId }
 
 // Veins are in the hills, at least this many steps from the mouth.
 const hill_distance = 4
+
+// The river has knocked the quartz off any grain that it has carried more steps than this.
+const quartz_steps = 2
 
 // `shed` is what each flood wears from it.
 pub data Vein { site: SiteId, shed: Gold }
@@ -68,6 +71,15 @@ fn settle(river: River, veins: [Vein], edit rng: Rng) -> List<Gold> {
   }
 
   placed
+}
+
+// How gold that was washed at a site looks.
+pub fn Goldfield.texture_at(self, site: SiteId, gold: Gold) -> Texture? {
+  gold.texture(may_be_rough: @has_quartz(site))
+}
+
+fn Goldfield.has_quartz(self, site: SiteId) -> Bool {
+  @veins.any(vein => @river.reaches(vein.site, site, quartz_steps))
 }
 
 pub spec fn Goldfield.recovered_weight(self) -> Int {

@@ -15,12 +15,20 @@ test "there's gold at every site at or below a vein, and nowhere else" (seed: u3
   }
 }
 
-test "rough gold in a pan is never more than two steps below a vein" (seed: u32) {
+test "a first pan is never half coarse more than two steps below a vein" (seed: u32) {
   field = Goldfield(seed)
   for site, deposit in field.deposits {
-    if Patch.all.any(patch => deposit.yield_of(:pan(patch)).texture() == :rough) {
+    if Patch.all.any(patch => deposit.yield_of(:pan(patch)).texture(may_be_rough: true) == :rough) {
       expect steps_up_to_vein(field, site) is some(steps) and steps <= 2
     }
+  }
+}
+
+test "coarse gold looks rough up to two steps below a vein, and no further" (seed: u32) {
+  field = Goldfield(seed)
+  for site in field.river.ids() {
+    is_near = steps_up_to_vein(field, site) is some(steps) and steps <= 2
+    expect field.texture_at(site, Gold { coarse: 1 }) == if is_near { :rough } else { :worn }
   }
 }
 

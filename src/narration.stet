@@ -124,7 +124,7 @@ table glint(mg: Int) -> Str {
 
 fn panned(sample: Sample) -> Text {
   start = "You swirl gravel from the {sample.patch.name} down to black sand."
-  texture = sample.gold.texture() else return "{start} No color."
+  texture = sample.texture else return "{start} No color."
   mg = sample.gold.mg()
   "{start}\n{paragraph("{glint(mg)}: {grains(sample.gold)}. In all, {mg} mg.")}\n{impression(texture)}"
 }

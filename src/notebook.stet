@@ -29,7 +29,8 @@ fn reading(you: Prospector, site: SiteId) -> Text {
 
   var total = Gold {}
   for sample in samples { total = total.plus(sample.gold) }
-  texture = total.texture() else return " 0"
+  may_be_rough = samples.any(sample => sample.texture == :rough)
+  texture = total.texture(may_be_rough) else return " 0"
   "{total.mg().ceil_div(samples.size)}{texture.name[..1]}"
 }
 
@@ -50,7 +51,7 @@ pub fn notes(river: River, you: Prospector) -> Text {
 fn latest_pan(you: Prospector, site: SiteId, patch: Patch) -> Text {
   samples = you.samples_at(site)
   sample = samples.last_where(each => each.patch == patch) else return "-"
-  texture = sample.gold.texture() else return "no color"
+  texture = sample.texture else return "no color"
   "{sample.gold.mg()} mg {texture.name}"
 }
 

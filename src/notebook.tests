@@ -12,10 +12,10 @@ fn seasoned() -> Prospector {
     claims: [1, 2],
     troughs: [2],
     samples: [
-      Sample { site: 2, patch: :head, gold: Gold { coarse: 4 } },
-      Sample { site: 0, patch: :tail, gold: Gold {} },
-      Sample { site: 2, patch: :middle, gold: Gold { flakes: 1 } },
-      Sample { site: 2, patch: :head, gold: Gold { coarse: 3 } },
+      Sample { site: 2, patch: :head, gold: Gold { coarse: 4 }, texture: :rough },
+      Sample { site: 0, patch: :tail, gold: Gold {}, texture: none },
+      Sample { site: 2, patch: :middle, gold: Gold { flakes: 1 }, texture: :worn },
+      Sample { site: 2, patch: :head, gold: Gold { coarse: 3 }, texture: :rough },
     ],
     diggings: [
       Digging { site: 2, gold: Gold { coarse: 30 } },
@@ -41,4 +41,11 @@ test "the notes list each site that was worked, in the river's order" {
     A2+   gravel bar     -             -           -         -
     A3#   slow bend      150 mg rough  10 mg worn  -         2.5 g
     """
+}
+
+test "the notebook doesn't call gold rough that looked worn in the pan" {
+  gold = Gold { coarse: 1, flakes: 4, specks: 3 }
+  you = Prospector { samples: [Sample { site: 0, patch: :head, gold, texture: :worn }] }
+  expect map(some_river(), you).contains(" 96w ")
+  expect notes(some_river(), you).contains(" 96 mg worn ")
 }

@@ -110,6 +110,12 @@ pub spec fn River.flows(self, from: Int, to: Int) -> Bool {
   site.below is some(below) and below < from and @flows(below, to)
 }
 
+// Whether the water at `from` is at `to` after `steps` steps or fewer.
+pub fn River.reaches(self, from: SiteId, to: SiteId, steps: Size) -> Bool {
+  if from == to { return true }
+  steps > 0 and @sites[from].below is some(below) and @reaches(below, to, steps - 1)
+}
+
 // The sites that water passes from this one to the mouth, including both.
 pub fn River.course(self, from: SiteId) -> List<SiteId> {
   claim every id in result { @flows(from, id) }

@@ -1,6 +1,6 @@
 // The rules of a summer: what the player may do, what it costs, and what goes in the notebook.
 import ./deposit { Patch, Washing }
-import ./gold { Gold }
+import ./gold { Gold, Texture }
 import ./goldfield { Goldfield }
 import ./river { SiteId, mouth }
 
@@ -25,7 +25,7 @@ pub type Refusal =
 pub const heavy_day_meals = 3
 pub const build_days = 3
 
-pub data Sample { site: SiteId, patch: Patch, gold: Gold }
+pub data Sample { site: SiteId, patch: Patch, gold: Gold, texture: Texture? }
 pub data Digging { site: SiteId, gold: Gold }  // One day's.
 
 // All that the player has and knows.
@@ -105,7 +105,8 @@ pub fn Summer.perform(edit self, work: Work) {
     :pan(patch) => {
       @you.spend_light(1)
       gold = @field.wash(@you.site, :pan(patch))
-      @you.samples.push(Sample { site: @you.site, patch, gold })
+      texture = @field.texture_at(@you.site, gold)
+      @you.samples.push(Sample { site: @you.site, patch, gold, texture })
     }
     :stake => {
       @you.spend_light(1)

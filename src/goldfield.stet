@@ -73,12 +73,22 @@ fn settle(river: River, veins: [Vein], edit rng: Rng) -> List<Gold> {
   placed
 }
 
+pub spec fn Goldfield.is_near_vein(self, site: Int) -> Bool {
+  any vein in @veins { @river.flows_within(vein.site, site, 2) }
+}
+
 // How gold that was washed at a site looks.
 pub fn Goldfield.texture_at(self, site: SiteId, gold: Gold) -> Texture? {
+  claim (result is none) == (gold.weight() == 0)
+  claim (result == :rough)
+    == (@is_near_vein(site) and gold.coarse > 0 and 2 * 50 * gold.coarse >= gold.weight())
+
   gold.texture(may_be_rough: @has_quartz(site))
 }
 
 fn Goldfield.has_quartz(self, site: SiteId) -> Bool {
+  claim result == @is_near_vein(site)
+
   @veins.any(vein => @river.reaches(vein.site, site, quartz_steps))
 }
 

@@ -110,8 +110,18 @@ pub spec fn River.flows(self, from: Int, to: Int) -> Bool {
   site.below is some(below) and below < from and @flows(below, to)
 }
 
-// Whether the water at `from` is at `to` after `steps` steps or fewer.
+// Whether `to` is `from` itself, or at most `steps` downstream from it.
+pub spec fn River.flows_within(self, from: Int, to: Int, steps: Int) -> Bool {
+  decreases max(steps, 0)
+
+  if from == to { return true }
+  site = @sites.get(from) else return false
+  steps > 0 and site.below is some(below) and @flows_within(below, to, steps - 1)
+}
+
 pub fn River.reaches(self, from: SiteId, to: SiteId, steps: Size) -> Bool {
+  claim result == @flows_within(from, to, steps)
+
   if from == to { return true }
   steps > 0 and @sites[from].below is some(below) and @reaches(below, to, steps - 1)
 }

@@ -66,6 +66,11 @@ pub type Summer { pub readonly field: Goldfield, pub readonly you: Prospector }
   claim every site in @you.troughs { @you.claims.has(site) }
   claim every digging in @you.diggings { @you.claims.has(digging.site) }
 
+  // A pan that looked rough was at most two steps below a vein.
+  claim every sample in @you.samples {
+    if sample.texture == :rough { @field.is_near_vein(sample.site) }
+  }
+
 pub fn Summer.new(seed: u32) -> Summer { Summer { field: Goldfield(seed), you: Prospector {} } }
 
 pub fn Summer.is_over(self) -> Bool { @you.meals == 0 }

@@ -49,6 +49,8 @@ pub fn Deposit.lay(placed: Gold, edit rng: Rng) -> Deposit {
 pub fn Deposit.left_in(self, patch: Patch) -> Gold { @patches[Int(patch)] }
 
 pub fn Deposit.left(self) -> Gold {
+  claim @placed.splits_into(@recovered, result)
+
   @left_in(:head).plus(@left_in(:middle)).plus(@left_in(:tail))
 }
 
@@ -64,8 +66,51 @@ pub spec fn Deposit.is_within(self, earlier: Deposit) -> Bool {
   every patch: Patch { @left_in(patch).is_within(earlier.left_in(patch)) }
 }
 
+// How many of a patch's grains of one size are left, once the same washing has been done `times`
+// times. It has README.md's shares written out, so that it doesn't depend on the code's.
+spec fn grains_after(grains: Int, patch: Patch, washing: Washing, times: Int) -> Int {
+  decreases max(times, 0)
+
+  if times <= 0 { return grains }
+  left = grains_after(grains, patch, washing, times - 1)
+  match washing {
+    :pan(panned) => if panned == patch { left - left / 100 } else { left }
+    :by_hand => left - left / 25
+    :trough => left - left / 8
+  }
+}
+
+// Whether each patch holds just what `times` of the same washing would leave of `earlier`.
+pub spec fn Deposit.is_washed(self, earlier: Deposit, washing: Washing, times: Int) -> Bool {
+  every patch: Patch {
+    had = earlier.left_in(patch)
+    @left_in(patch).coarse == grains_after(had.coarse, patch, washing, times)
+      and @left_in(patch).flakes == grains_after(had.flakes, patch, washing, times)
+      and @left_in(patch).specks == grains_after(had.specks, patch, washing, times)
+  }
+}
+
+spec fn Deposit.weight_after(self, patch: Patch, washing: Washing, times: Int) -> Int {
+  had = @left_in(patch)
+  50 * grains_after(had.coarse, patch, washing, times)
+    + 10 * grains_after(had.flakes, patch, washing, times)
+    + 2 * grains_after(had.specks, patch, washing, times)
+}
+
+spec fn Deposit.pay_from(self, patch: Patch, washing: Washing, done: Int) -> Int {
+  @weight_after(patch, washing, done) - @weight_after(patch, washing, done + 1)
+}
+
+// The weight that a washing takes out of this gravel, after `done` of the same.
+pub spec fn Deposit.pay(self, washing: Washing, done: Int) -> Int {
+  @pay_from(:head, washing, done)
+    + @pay_from(:middle, washing, done)
+    + @pay_from(:tail, washing, done)
+}
+
 pub fn Deposit.wash(edit self, washing: Washing) -> Gold {
   claim result == (old self).yield_of(washing)
+  claim @is_washed(old self, washing, 1) and result.weight() == (old self).pay(washing, 0)
   claim @placed == old @placed and @recovered.splits_into(old @recovered, result)
   claim @is_within(old self)
 

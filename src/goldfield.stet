@@ -106,13 +106,28 @@ pub spec fn Goldfield.is_within(self, earlier: Goldfield) -> Bool {
     }
 }
 
+// Whether all that has happened since `earlier` is `times` of the same washing, at one site.
+pub spec fn Goldfield.is_washed(
+  self,
+  earlier: Goldfield,
+  site: Int,
+  washing: Washing,
+  times: Int,
+) -> Bool {
+  @is_within(earlier)
+    and 0 <= site < @deposits.size
+    and @deposits[site].is_washed(earlier.deposits[site], washing, times)
+    and every other, deposit in @deposits { other == site or deposit == earlier.deposits[other] }
+}
+
 pub fn Goldfield.wash(edit self, site: SiteId, washing: Washing) -> Gold {
   require site < @deposits.size
 
-  claim @is_within(old self)
+  claim @is_washed(old self, site, washing, 1)
+  claim result == (old @deposits)[site].yield_of(washing)
+  claim result.weight() == (old @deposits)[site].pay(washing, 0)
   claim @recovered_weight() == (old self).recovered_weight() + result.weight()
   claim @deposits[site].recovered.splits_into(old @deposits[site].recovered, result)
-  claim every other, deposit in @deposits { other == site or deposit == (old @deposits)[other] }
 
   @deposits[site].wash(washing)
 }

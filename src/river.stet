@@ -139,6 +139,7 @@ pub fn River.course(self, from: SiteId) -> List<SiteId> {
 // How many steps it is from one site to another, along the banks.
 pub fn River.steps_between(self, from: SiteId, to: SiteId) -> Size {
   claim (result == 0) == (from == to)
+  claim from == to or max(from, to) < @sites.size
 
   if from == to { return 0 }
 

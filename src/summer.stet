@@ -56,6 +56,7 @@ pub fn Prospector.samples_at(self, site: SiteId) -> List<Sample> {
 pub fn Prospector.heavy_days_left(self) -> Int { @meals / heavy_day_meals }
 
 pub type Summer { pub readonly field: Goldfield, pub readonly you: Prospector }
+  claim @you.site < @field.deposits.size
   claim @you.meals <= packed_meals
   claim @you.claims.size <= packed_stakes and @you.troughs.size <= packed_troughs
 
@@ -88,6 +89,33 @@ fn Summer.refusal(self, work: Work) -> Refusal? {
   }
 }
 
+// Whether one patch has been panned since `earlier`, and the grains that left it are a new sample.
+spec fn Summer.has_panned(self, earlier: Summer, patch: Patch) -> Bool {
+  site = earlier.you.site
+  sample = @you.samples.last() else return false
+  @you.samples == earlier.you.samples + [sample]
+    and sample.site == site
+    and sample.patch == patch
+    and @field.is_washed(earlier.field, site, :pan(patch), 1)
+    and earlier.field.deposits[site].left_in(patch)
+      .splits_into(@field.deposits[site].left_in(patch), sample.gold)
+}
+
+// Whether one site has been dug for `days` since `earlier`, and each day's pay is a new digging.
+spec fn Summer.has_dug(self, earlier: Summer, days: Int) -> Bool {
+  site = earlier.you.site
+  washing: Washing = if earlier.you.troughs.has(site) { :trough } else { :by_hand }
+  first = earlier.you.diggings.size
+  @you.diggings.size == first + days
+    and earlier.you.diggings.is_prefix_of(@you.diggings)
+    and @field.is_washed(earlier.field, site, washing, days)
+    and every day in 0..days {
+      digging = @you.diggings[first + day]
+      digging.site == site
+        and digging.gold.weight() == earlier.field.deposits[site].pay(washing, day)
+    }
+}
+
 pub fn Summer.perform(edit self, work: Work) {
   // Refused work costs nothing and changes nothing.
   claim if fails { self == old self }
@@ -100,6 +128,13 @@ pub fn Summer.perform(edit self, work: Work) {
 
   // No work adds gold to the river, or moves any within it.
   claim @field.is_within(old @field)
+
+  // A pan or a dig pays just what it takes from the gravel underfoot. No other work touches any.
+  claim if succeeds and work is :pan(patch) { @has_panned(old self, patch) }
+  claim if succeeds and work is :dig(days) { @has_dug(old self, days) }
+  claim if work is not :pan(_) { @you.samples == old @you.samples }
+  claim if work is not :dig(_) { @you.diggings == old @you.diggings }
+  claim work is :pan(_) | :dig(_) or @field == old @field
 
   if @refusal(work) is some(reason) { fail reason }
   match work {
@@ -123,13 +158,29 @@ pub fn Summer.perform(edit self, work: Work) {
     }
     :dig(days) => {
       @you.spend_heavy(days)
-      for _ in 0..days { @dig_one_day() }
+      @dig(days)
     }
+  }
+}
+
+fn Summer.dig(edit self, days: Days) {
+  require @you.claims.has(@you.site)
+
+  claim @has_dug(old self, days)
+  claim @you == Prospector { ..old @you, diggings: @you.diggings }
+
+  for day in 0..days {
+    invariant @has_dug(old self, day)
+
+    @dig_one_day()
   }
 }
 
 fn Summer.dig_one_day(edit self) {
   require @you.claims.has(@you.site)
+
+  claim @has_dug(old self, 1)
+  claim @you == Prospector { ..old @you, diggings: @you.diggings }
 
   washing: Washing = if @you.troughs.has(@you.site) { :trough } else { :by_hand }
   gold = @field.wash(@you.site, washing)

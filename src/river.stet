@@ -43,9 +43,9 @@ pub data Site {
 pub fn Site.label(self) -> Text { "{@stream.letter}{@number}" }
 
 pub type River { pub readonly sites: List<Site> }
-  // Water never runs in a circle.
+  // Water never runs in a circle, and it only leaves the river at the mouth.
   claim every id, site in @sites {
-    if site.below is some(below) { below < id }
+    if site.below is some(below) { below < id } else { id == mouth }
   }
 
 pub fn River.generate(edit rng: Rng) -> River {
@@ -76,7 +76,7 @@ fn River.add_branch(edit self, fork: SiteId, shortest: Int, longest: Int, edit r
 const ground_deck: List<Ground> = [:rapids, :rapids, :bar, :bar, :bar, :ledge, :ledge, :bend, :bend]
 
 fn River.add_stream(edit self, fork: SiteId?, length: Size, edit rng: Rng) {
-  require if fork is some(id) { id < @sites.size }
+  require if fork is some(id) { id < @sites.size } else { @sites.is_empty() }
 
   stream = Stream.all[@sites.count(site => site.number == 1)]
   var below = fork
@@ -104,6 +104,9 @@ pub fn River.above(self, id: SiteId) -> List<SiteId> {
 // Whether `to` is `from` itself, or downstream from it.
 pub spec fn River.flows(self, from: Int, to: Int) -> Bool {
   decreases max(from, 0)
+
+  claim if result { to <= from }
+  claim if 0 <= from < @sites.size and to == mouth { result }
 
   if from == to { return true }
   site = @sites.get(from) else return false
@@ -136,14 +139,43 @@ pub fn River.course(self, from: SiteId) -> List<SiteId> {
   course
 }
 
+// How many steps it is down to the mouth.
+spec fn River.height(self, id: Int) -> Int {
+  decreases max(id, 0)
+
+  site = @sites.get(id) else return 0
+  if site.below is some(below) and below < id { 1 + @height(below) } else { 0 }
+}
+
+// A walk goes down to where the two sites' waters meet, and then up from there.
+pub spec fn River.walk_length(self, from: Int, to: Int) -> Int {
+  decreases max(from, 0)
+
+  if @flows(to, from) { return @height(to) - @height(from) }
+  site = @sites.get(from) else return 0
+  if site.below is some(below) and below < from { 1 + @walk_length(below, to) } else { 0 }
+}
+
+// A walk to a site with a higher id ends with a step up.
+proof fn last_step_is_up(river: River, from: Size, to: Size, below_to: Size) {
+  require from < to < river.sites.size and river.sites[to].below == below_to
+  decreases from
+
+  claim river.walk_length(from, to) == river.walk_length(from, below_to) + 1
+
+  if river.sites[from].below is some(below) { last_step_is_up(river, below, to, below_to) }
+}
+
 // How many steps it is from one site to another, along the banks.
 pub fn River.steps_between(self, from: SiteId, to: SiteId) -> Size {
   claim (result == 0) == (from == to)
   claim from == to or max(from, to) < @sites.size
+  claim result == @walk_length(from, to) and result == @walk_length(to, from)
 
   if from == to { return 0 }
 
   // The site with the higher id can't be downstream from the other, so the way leads down from it.
   below = @sites[max(from, to)].below else panic("only the mouth has nothing below it")
+  proof last_step_is_up(self, min(from, to), max(from, to), below)
   1 + @steps_between(below, min(from, to))
 }

@@ -89,6 +89,27 @@ fn Summer.refusal(self, work: Work) -> Refusal? {
   }
 }
 
+// The meals that work costs, written out from README.md.
+spec fn Summer.price(self, work: Work) -> Int {
+  match work {
+    :walk(to) => @field.river.walk_length(@you.site, to)
+    :pan(_) | :stake => 1
+    :build => 9
+    :dig(days) => 3 * days
+  }
+}
+
+// Whether the rules allow this work, if there's food for it.
+spec fn Prospector.may(self, work: Work) -> Bool {
+  match work {
+    :walk(to) => to != @site
+    :pan(_) => true
+    :stake => not @claims.has(@site) and @claims.size < 3
+    :build => @claims.has(@site) and not @troughs.has(@site) and @troughs.size < 2
+    :dig(_) => @claims.has(@site)
+  }
+}
+
 // Whether one patch has been panned since `earlier`, and the grains that left it are a new sample.
 spec fn Summer.has_panned(self, earlier: Summer, patch: Patch) -> Bool {
   site = earlier.you.site
@@ -125,6 +146,19 @@ pub fn Summer.perform(edit self, work: Work) {
 
   // Nobody is stranded with food that they can't use.
   claim if work is :pan(_) and old @you.meals > 0 { succeeds }
+
+  // Work is done exactly when it's allowed and there's food for it, and it costs its price.
+  claim succeeds == ((old @you).may(work) and (old self).price(work) <= old @you.meals)
+  claim if succeeds { @you.meals == old @you.meals - (old self).price(work) }
+
+  // Only a walk moves the player. Stakes and troughs go where the player stands, and stay there.
+  claim if succeeds {
+    here = old @you.site
+    @you.site == (if work is :walk(to) { to } else { here })
+      and @you.claims == (if work is :stake { old @you.claims + [here] } else { old @you.claims })
+      and @you.troughs
+        == (if work is :build { old @you.troughs + [here] } else { old @you.troughs })
+  }
 
   // No work adds gold to the river, or moves any within it.
   claim @field.is_within(old @field)

@@ -134,6 +134,11 @@ pub proof fn reworking_never_pays_more(earlier: Deposit, later: Deposit, washing
   require later.is_within(earlier)
 
   claim later.yield_of(washing).mg() <= earlier.yield_of(washing).mg()
+  claim later.pay(washing, 0) <= earlier.pay(washing, 0)
+
+  prove every patch: Patch {
+    later.pay_from(patch, washing, 0) <= earlier.pay_from(patch, washing, 0)
+  }
 
   smaller_share(washing, :head, earlier.left_in(:head), later.left_in(:head))
   smaller_share(washing, :middle, earlier.left_in(:middle), later.left_in(:middle))

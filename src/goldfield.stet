@@ -1,6 +1,6 @@
 // A river with its hidden veins, and the gold that they've left in its gravel.
 import random { Rng }
-import ./deposit { Deposit, Washing }
+import ./deposit { Deposit, Washing, reworking_never_pays_more }
 import ./floods { Bed }
 import ./gold { Gold, Texture }
 import ./river { River, SiteId }
@@ -120,12 +120,22 @@ pub spec fn Goldfield.is_washed(
     and every other, deposit in @deposits { other == site or deposit == earlier.deposits[other] }
 }
 
+pub spec fn Goldfield.pays_at_most(self, site: Int, washing: Washing, gold: Gold) -> Bool {
+  @deposits.get(site) is some(deposit) and deposit.pay(washing, 0) <= gold.weight()
+}
+
 pub fn Goldfield.wash(edit self, site: SiteId, washing: Washing) -> Gold {
   require site < @deposits.size
 
   claim @is_washed(old self, site, washing, 1)
   claim result == (old @deposits)[site].yield_of(washing)
   claim result.weight() == (old @deposits)[site].pay(washing, 0)
+  claim every again: Washing {
+    @deposits[site].pay(again, 0) <= (old @deposits)[site].pay(again, 0)
+  } by {
+    reworking_never_pays_more((old @deposits)[site], @deposits[site], again)
+  }
+
   claim @recovered_weight() == (old self).recovered_weight() + result.weight()
   claim @deposits[site].recovered.splits_into(old @deposits[site].recovered, result)
 

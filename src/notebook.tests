@@ -18,8 +18,8 @@ fn seasoned() -> Prospector {
       Sample { site: 2, patch: :head, gold: Gold { coarse: 3 }, texture: :rough },
     ],
     diggings: [
-      Digging { site: 2, gold: Gold { coarse: 30 } },
-      Digging { site: 2, gold: Gold { coarse: 20 } },
+      Digging { site: 2, washing: :trough, gold: Gold { coarse: 30 } },
+      Digging { site: 2, washing: :trough, gold: Gold { coarse: 20 } },
     ],
   }
 }

@@ -26,7 +26,7 @@ pub const heavy_day_meals = 3
 pub const build_days = 3
 
 pub data Sample { site: SiteId, patch: Patch, gold: Gold, texture: Texture? }
-pub data Digging { site: SiteId, gold: Gold }  // One day's.
+pub data Digging { site: SiteId, washing: Washing, gold: Gold }  // One day's.
 
 // All that the player has and knows.
 pub data Prospector {
@@ -70,6 +70,30 @@ pub type Summer { pub readonly field: Goldfield, pub readonly you: Prospector }
   // A pan that looked rough was at most two steps below a vein.
   claim every sample in @you.samples {
     if sample.texture == :rough { @field.is_near_vein(sample.site) }
+  }
+
+  // The same washing of the same gravel has never paid more than it did before.
+  claim every at, later in @you.samples {
+    every earlier in @you.samples[..at] {
+      if later.site == earlier.site and later.patch == earlier.patch {
+        later.gold.weight() <= earlier.gold.weight()
+      }
+    }
+  }
+  claim every at, later in @you.diggings {
+    every earlier in @you.diggings[..at] {
+      if later.site == earlier.site and later.washing == earlier.washing {
+        later.gold.weight() <= earlier.gold.weight()
+      }
+    }
+  }
+
+  // Nor would it pay more now.
+  claim every sample in @you.samples {
+    @field.pays_at_most(sample.site, :pan(sample.patch), sample.gold)
+  }
+  claim every digging in @you.diggings {
+    @field.pays_at_most(digging.site, digging.washing, digging.gold)
   }
 
 pub fn Summer.new(seed: u32) -> Summer { Summer { field: Goldfield(seed), you: Prospector {} } }
@@ -133,6 +157,7 @@ spec fn Summer.has_dug(self, earlier: Summer, days: Int) -> Bool {
     and every day in 0..days {
       digging = @you.diggings[first + day]
       digging.site == site
+        and digging.washing == washing
         and digging.gold.weight() == earlier.field.deposits[site].pay(washing, day)
     }
 }
@@ -218,7 +243,7 @@ fn Summer.dig_one_day(edit self) {
 
   washing: Washing = if @you.troughs.has(@you.site) { :trough } else { :by_hand }
   gold = @field.wash(@you.site, washing)
-  @you.diggings.push(Digging { site: @you.site, gold })
+  @you.diggings.push(Digging { site: @you.site, washing, gold })
 }
 
 fn Prospector.spend_light(edit self, half_days: Size) {

@@ -1,6 +1,6 @@
 // Ages of floods, which wear grains from a vein and carry them down its course to the sea.
 import random { Rng }
-import ./gold { Gold, coarse_mg, flake_mg, speck_mg }
+import ./gold { Gold, coarse_mg, flake_mg, speck_mg, total_weight }
 import ./river { Ground }
 
 const flood_count = 400
@@ -59,14 +59,22 @@ fn tumbled(gold: Gold) -> Gold {
 
 pub data Trail { settled: List<Gold>, lost_to_sea: Gold }
 
+pub spec fn Trail.weight(self) -> Int { total_weight(@settled) + @lost_to_sea.weight() }
+
 // Runs the floods down a course, whose first bed is at a vein that gives up `shed` to each of them.
 pub fn carry(shed: Gold, course: [Bed], floods: [Strength]) -> Trail {
   claim result.settled.size == course.size
+  claim result.weight() == shed.weight() * floods.size
 
   var settled = List.filled(course.size, Gold {}), lost_to_sea = Gold {}
-  for flood in floods {
+  for done, flood in floods {
+    invariant total_weight(settled) + lost_to_sea.weight() == shed.weight() * done
+
     var arriving = shed
     for at, bed in course {
+      invariant total_weight(settled) + arriving.weight() + lost_to_sea.weight()
+        == shed.weight() * (done + 1)
+
       leaving = lifted(settled[at], bed, flood)
       settled[at] = settled[at].minus(leaving).plus(arriving)
       arriving = tumbled(leaving)

@@ -10,6 +10,8 @@ pub data Gold { coarse: Size = 0, flakes: Size = 0, specks: Size = 0 }
 // The weight in milligrams, for claims, whose sums can't overflow.
 pub spec fn Gold.weight(self) -> Int { 50 * @coarse + 10 * @flakes + 2 * @specks }
 
+pub spec fn total_weight(heaps: [Gold]) -> Int { heaps.sum(gold => gold.weight()) }
+
 pub fn Gold.mg(self) -> Int {
   claim result == @weight()
 

@@ -1,8 +1,8 @@
 // A river with its hidden veins, and the gold that they've left in its gravel.
 import random { Rng }
 import ./deposit { Deposit, Washing, reworking_never_pays_more }
-import ./floods { Bed }
-import ./gold { Gold, Texture }
+import ./floods { Bed, Strength, Trail }
+import ./gold { Gold, Texture, total_weight }
 import ./river { River, SiteId }
 
 // Veins are in the hills, at least this many steps from the mouth.
@@ -36,8 +36,13 @@ pub fn Goldfield.new(seed: u32) -> Goldfield {
   var rng = random.new(seed)
   river = River.generate(edit rng)
   veins = hide_veins(river, edit rng)
+  history = floods.history(edit rng)
+  beds = river.sites.map(site => Bed.under(site.ground, edit rng))
   var deposits = List<Deposit>()
-  for placed in settle(river, veins, edit rng) { deposits.push(Deposit.lay(placed, edit rng)) }
+  for placed in settle(river, veins, beds, history).settled {
+    deposits.push(Deposit.lay(placed, edit rng))
+  }
+
   Goldfield { river, veins, deposits }
 }
 
@@ -57,20 +62,37 @@ fn hide_veins(river: River, edit rng: Rng) -> List<Vein> {
 
 // The gold at each site once the floods are over. Grains don't get in each other's way, so each
 // vein's trail is worked out by itself, with the same floods over the same beds.
-fn settle(river: River, veins: [Vein], edit rng: Rng) -> List<Gold> {
-  claim result.size == river.sites.size
-  claim every site, gold in result { gold == Gold {} or is_at_or_below_vein(river, veins, site) }
-
-  history = floods.history(edit rng)
-  beds = river.sites.map(site => Bed.under(site.ground, edit rng))
-  var placed = List.filled(river.sites.size, Gold {})
-  for vein in veins {
-    course = river.course(vein.site)
-    trail = floods.carry(vein.shed, course.map(site => beds[site]), history)
-    for at, site in course { placed[site] = placed[site].plus(trail.settled[at]) }
+fn settle(river: River, veins: [Vein], beds: [Bed], history: [Strength]) -> Trail {
+  claim result.settled.size == river.sites.size
+  claim every site, gold in result.settled {
+    gold == Gold {} or is_at_or_below_vein(river, veins, site)
   }
 
-  placed
+  // All that the veins shed is in the gravel or the sea, however their trails meet.
+  claim result.weight() == weight_shed(veins, history.size)
+
+  var placed = List.filled(river.sites.size, Gold {}), lost_to_sea = Gold {}
+  for done, vein in veins {
+    invariant total_weight(placed) + lost_to_sea.weight()
+      == weight_shed(veins[..done], history.size)
+
+    course = river.course(vein.site)
+    trail = floods.carry(vein.shed, course.map(site => beds[site]), history)
+    spec before = total_weight(placed)
+    for at, site in course {
+      invariant total_weight(placed) == before + total_weight(trail.settled[..at])
+
+      placed[site] = placed[site].plus(trail.settled[at])
+    }
+
+    lost_to_sea = lost_to_sea.plus(trail.lost_to_sea)
+  }
+
+  Trail { settled: placed, lost_to_sea }
+}
+
+spec fn weight_shed(veins: [Vein], flood_count: Int) -> Int {
+  veins.sum(vein => vein.shed.weight() * flood_count)
 }
 
 pub spec fn Goldfield.is_near_vein(self, site: Int) -> Bool {

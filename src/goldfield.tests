@@ -15,6 +15,44 @@ test "there's gold at every site at or below a vein, and nowhere else" (seed: u3
   }
 }
 
+// What one vein leaves at one site, worked out on just the stretch between them.
+fn left_by(vein: Vein, site: SiteId, river: River, beds: [Bed], history: [Strength]) -> Gold {
+  var at = vein.site, stretch: List<Bed> = [beds[vein.site]]
+  while at != site {
+    at = river.sites[at].below else return Gold {}
+    stretch.push(beds[at])
+  }
+
+  floods.carry(vein.shed, stretch, history).settled[stretch.size - 1]
+}
+
+test "each site holds the sum of what the veins above it left there, size for size" (seed: u32) {
+  // These are drawn in the same order as the goldfield's, to get the same floods and beds.
+  var rng = random.new(seed)
+  river = River.generate(edit rng)
+  veins = hide_veins(river, edit rng)
+  history = floods.history(edit rng)
+  beds = river.sites.map(site => Bed.under(site.ground, edit rng))
+  expect history.size == 400
+
+  for site, deposit in Goldfield(seed).deposits {
+    shares = veins.map(vein => left_by(vein, site, river, beds, history))
+    expect deposit.left() == Gold {
+      coarse: shares.sum(gold => gold.coarse),
+      flakes: shares.sum(gold => gold.flakes),
+      specks: shares.sum(gold => gold.specks),
+    }
+  }
+}
+
+test "each vein is in the hills on its own stream, and the mother lode sheds the most" (seed: u32) {
+  field = Goldfield(seed)
+  sites = field.veins.map(vein => field.river.sites[vein.site])
+  expect sites.all(site => site.distance >= 4)
+  expect Set.of(sites.map(site => site.stream)).size == sites.size
+  expect field.veins[1..].all(vein => vein.shed.mg() < field.veins[0].shed.mg())
+}
+
 test "a first pan is never half coarse more than two steps below a vein" (seed: u32) {
   field = Goldfield(seed)
   for site, deposit in field.deposits {

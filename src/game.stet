@@ -4,6 +4,7 @@ import ./deposit { Patch }
 import ./narration
 import ./notebook
 import ./orders { Order }
+import ./river { River }
 import ./summer { Prospector, Summer, Work }
 
 pub type Game { seed: u32, summer: Summer, has_gone_home: Bool = false }
@@ -18,31 +19,41 @@ pub fn Game.answer(edit self, line: Str) -> Text {
 }
 
 fn Game.obey(edit self, order: Order) -> Text {
-  river = @summer.field.river
-  you = @summer.you
-  match order {
-    :go(site) => @work(:walk(site))
-    :up => {
-      // A stream's own sites come before its branches', so at a fork this keeps to the stream.
-      site = river.above(you.site).first() else return "The stream begins here."
-      @work(:walk(site))
-    }
-    :down => {
-      site = river.sites[you.site].below else return "Only the sea lies below. Type home to leave."
-      @work(:walk(site))
-    }
-    :pan(patch) => @work(:pan(patch else least_panned(you)))
-    :stake => @work(:stake)
-    :build => @work(:build)
-    :dig(days) => @work(:dig(days))
-    :look => @look()
-    :map => @with_status(notebook.map(river, you))
-    :notes => notebook.notes(river, you)
-    :help => narration.help()
-    :home => {
+  match action_for(order, @summer.field.river, @summer.you) {
+    :say(text) => text
+    :work(work) => @work(work)
+    :go_home => {
       @has_gone_home = true
       "You load the mule and turn for home."
     }
+  }
+}
+
+type Action = say(Text) | work(Work) | go_home
+
+// This is given only what the player knows, so that no order can be steered by hidden gold.
+fn action_for(order: Order, river: River, you: Prospector) -> Action {
+  match order {
+    :go(site) => :work(:walk(site))
+    :up => {
+      // A stream's own sites come before its branches', so at a fork this keeps to the stream.
+      site = river.above(you.site).first() else return :say("The stream begins here.")
+      :work(:walk(site))
+    }
+    :down => {
+      site =
+        river.sites[you.site].below else return :say("Only the sea lies below. Type home to leave.")
+      :work(:walk(site))
+    }
+    :pan(patch) => :work(:pan(patch else least_panned(you)))
+    :stake => :work(:stake)
+    :build => :work(:build)
+    :dig(days) => :work(:dig(days))
+    :look => :say(look_around(river, you))
+    :map => :say(with_status(notebook.map(river, you), river, you))
+    :notes => :say(notebook.notes(river, you))
+    :help => :say(narration.help())
+    :home => :go_home
   }
 }
 
@@ -54,19 +65,22 @@ fn least_panned(you: Prospector) -> Patch {
 
 fn Game.work(edit self, work: Work) -> Text {
   @summer.perform(work) catch reason { return narration.refusal(reason, @summer.you) }
-  @with_status(narration.outcome(@summer.field.river, @summer.you, work))
+  river = @summer.field.river
+  with_status(narration.outcome(river, @summer.you, work), river, @summer.you)
 }
 
-pub fn Game.look(self) -> Text {
-  @with_status(narration.surroundings(@summer.field.river, @summer.you))
+pub fn Game.look(self) -> Text { look_around(@summer.field.river, @summer.you) }
+
+fn look_around(river: River, you: Prospector) -> Text {
+  with_status(narration.surroundings(river, you), river, you)
 }
 
-fn Game.with_status(self, text: Str) -> Text {
-  if @summer.is_over() {
+fn with_status(text: Str, river: River, you: Prospector) -> Text {
+  if you.is_out_of_food() {
     return "{text}\nThat was the last of your provisions. It's time to go home."
   }
 
-  "{text}\n{narration.status(@summer.field.river, @summer.you)}"
+  "{text}\n{narration.status(river, you)}"
 }
 
 pub fn Game.ending(self) -> Text {

@@ -55,6 +55,8 @@ pub fn Prospector.samples_at(self, site: SiteId) -> List<Sample> {
 
 pub fn Prospector.heavy_days_left(self) -> Int { @meals / heavy_day_meals }
 
+pub fn Prospector.is_out_of_food(self) -> Bool { @meals == 0 }
+
 pub type Summer { pub readonly field: Goldfield, pub readonly you: Prospector }
   claim @you.site < @field.deposits.size
   claim @you.meals <= packed_meals
@@ -98,7 +100,7 @@ pub type Summer { pub readonly field: Goldfield, pub readonly you: Prospector }
 
 pub fn Summer.new(seed: u32) -> Summer { Summer { field: Goldfield(seed), you: Prospector {} } }
 
-pub fn Summer.is_over(self) -> Bool { @you.meals == 0 }
+pub fn Summer.is_over(self) -> Bool { @you.is_out_of_food() }
 
 fn Summer.refusal(self, work: Work) -> Refusal? {
   is_staked = @you.claims.has(@you.site)

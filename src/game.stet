@@ -1,4 +1,6 @@
 // Answers each line that the player types. It uses no ports.
+part secrecy
+
 import ./autumn
 import ./deposit { Patch }
 import ./narration

@@ -99,11 +99,16 @@ pub spec fn Goldfield.is_near_vein(self, site: Int) -> Bool {
   any vein in @veins { @river.flows_within(vein.site, site, 2) }
 }
 
+// A texture tells nothing but the mix of the grains, and whether coarse ones are near their vein.
+pub spec fn Goldfield.looks(self, site: Int, gold: Gold, texture: Texture?) -> Bool {
+  if gold.weight() == 0 { return texture is none }
+  if @is_near_vein(site) and 2 * 50 * gold.coarse >= gold.weight() { return texture == :rough }
+  texture == if 4 * 2 * gold.specks >= gold.weight() { :fine } else { :worn }
+}
+
 // How gold that was washed at a site looks.
 pub fn Goldfield.texture_at(self, site: SiteId, gold: Gold) -> Texture? {
-  claim (result is none) == (gold.weight() == 0)
-  claim (result == :rough)
-    == (@is_near_vein(site) and gold.coarse > 0 and 2 * 50 * gold.coarse >= gold.weight())
+  claim @looks(site, gold, result)
 
   gold.texture(may_be_rough: @has_quartz(site))
 }

@@ -15,6 +15,9 @@ Options is cli.Cli { seed as "--seed N" }
 const fresh_seeds = 1_000_000
 
 fn play(seed: u32) {
+  // The river is revealed only once there can be no more orders.
+  claim before Game.answer { Game.ending never called }
+
   var game = Game(seed), input = io.stdin()
   Console.print("{narration.opening(seed)}\n\n{narration.help()}\n\n{game.look()}\n")
   while not game.is_over() {

@@ -12,6 +12,17 @@ test "a summer ends by going home, by eating the last meal, or with the input" w
   })
 }
 
+test "nothing is printed but the opening, the answers and the ending" with scenarios {
+  lines: List<Str> = ["f4", "pan", "dig", "stake", "dig 2", "dance", "map", "home"]
+  var game = Game(7)
+  var parts: List<Text> = [narration.opening(7), narration.help(), game.look()]
+  for line in lines { parts.push(game.answer(line)) }
+  parts.push(game.ending())
+  with_game(() => {
+    expect run_command("--seed 7", input: lines.join("\n")).stdout == parts.join("\n\n") + "\n"
+  })
+}
+
 test "each line is answered before the next is typed" with scenarios {
   with_game(() => {
     process = start_command("", has_terminal: true)

@@ -141,8 +141,8 @@ spec fn Summer.has_panned(self, earlier: Summer, patch: Patch) -> Bool {
   site = earlier.you.site
   sample = @you.samples.last() else return false
   @you.samples == earlier.you.samples + [sample]
-    and sample.site == site
-    and sample.patch == patch
+    and sample == Sample { site, patch, gold: sample.gold, texture: sample.texture }
+    and @field.looks(site, sample.gold, sample.texture)
     and @field.is_washed(earlier.field, site, :pan(patch), 1)
     and earlier.field.deposits[site].left_in(patch)
       .splits_into(@field.deposits[site].left_in(patch), sample.gold)
@@ -158,8 +158,7 @@ spec fn Summer.has_dug(self, earlier: Summer, days: Int) -> Bool {
     and @field.is_washed(earlier.field, site, washing, days)
     and every day in 0..days {
       digging = @you.diggings[first + day]
-      digging.site == site
-        and digging.washing == washing
+      digging == Digging { site, washing, gold: digging.gold }
         and digging.gold.weight() == earlier.field.deposits[site].pay(washing, day)
     }
 }
@@ -177,6 +176,13 @@ pub fn Summer.perform(edit self, work: Work) {
   // Work is done exactly when it's allowed and there's food for it, and it costs its price.
   claim succeeds == ((old @you).may(work) and (old self).price(work) <= old @you.meals)
   claim if succeeds { @you.meals == old @you.meals - (old self).price(work) }
+
+  // Light work takes half a day for each meal, and heavy work a day for every three.
+  claim if succeeds {
+    meals = (old self).price(work)
+    @you.half_days
+      == old @you.half_days + (if work is :build | :dig(_) { meals / 3 * 2 } else { meals })
+  }
 
   // Only a walk moves the player. Stakes and troughs go where the player stands, and stay there.
   claim if succeeds {

@@ -1,0 +1,36 @@
+// The proof that no answer gives away gold that the player hasn't washed. Nothing calls it.
+part of game
+
+// Whether two games agree on the lie of the land and all that the player has and knows. Their
+// seeds, veins and gravel may differ in any way.
+spec fn Game.seems_like(self, other: Game) -> Bool {
+  @summer.field.river == other.summer.field.river
+    and @summer.you == other.summer.you
+    and @has_gone_home == other.has_gone_home
+}
+
+spec fn Game.has_washed_like(self, other: Game) -> Bool {
+  @summer.you.samples == other.summer.you.samples
+    and @summer.you.diggings == other.summer.you.diggings
+}
+
+// Besides its answers, these are all that main asks of a game before autumn.
+pub proof fn look_and_end_keep_secret(one: Game, other: Game) {
+  require one.seems_like(other)
+
+  claim one.look() == other.look()
+  claim one.is_over() == other.is_over()
+}
+
+// Types any line into two games that seem alike. Unless it washes different gold in them, it gets
+// the same answer and leaves them alike, so the same goes for the next line.
+pub fn answer_keeps_secret(edit one: Game, edit other: Game, line: Str) -> ProofOnly<Bool>
+    fails nothing {
+  proved require one.seems_like(other)
+
+  claim result
+
+  is_same_answer = one.answer(line) == other.answer(line)
+  prove if one.has_washed_like(other) { one.seems_like(other) }
+  proof_only(if one.has_washed_like(other) { is_same_answer and one.seems_like(other) })
+}

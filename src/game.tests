@@ -1,3 +1,8 @@
+import random { Rng }
+import ./deposit { Deposit }
+import ./gold { Gold, Texture }
+import ./narration { weight }
+
 fn last_answer(lines: [Str]) -> Text {
   var game = Game(7), answer = ""
   for line in lines { answer = game.answer(line) }
@@ -59,4 +64,94 @@ test "worked-out gravel doesn't look rough far from a vein" {
 
   for _ in 0..pans { answer = game.answer("pan tail") }
   expect answer.contains("1 coarse grain, 4 flakes, 3 specks. In all, 96 mg.\nIt's worn")
+}
+
+// Generated orders seldom stake before they dig, or last a summer. These mostly do both.
+fn likely_line(river: River, edit rng: Rng) -> Text {
+  match rng.below(10) {
+    0 => river.label(rng.below(river.sites.size))
+    1 => ["up", "down"][rng.below(2)]
+    2 => "stake"
+    3 => "build"
+    4 | 5 => "dig {rng.between(1, 8)}"
+    else => "pan {Patch.all[rng.below(3)].name}"
+  }
+}
+
+// The number that's printed before a word, or 0 if the word isn't there.
+fn number_before(word: Str, answer: Str) -> Int {
+  words = answer.words().list()
+  at = words.find_where(each => each.starts_with(word)) else return 0
+  words[at - 1].replace(",", "").to_int() else panic("a number comes first")
+}
+
+fn check_pan(answer: Str, patch: Patch, before: Deposit, after: Deposit) {
+  gone = before.left_in(patch).minus(after.left_in(patch))
+  expect answer.contains("from the {patch.name} ")
+  expect answer.contains("No color") == gone.is_empty()
+  expect number_before("mg.", answer) == gone.mg()
+  expect gone == Gold {
+    coarse: number_before("coarse", answer),
+    flakes: number_before("flake", answer),
+    specks: number_before("speck", answer),
+  }
+}
+
+// Digs the same days again one at a time, and weighs the gravel after each.
+fn check_dig(answer: Str, days: Int, before: Summer, after: Summer) {
+  site = before.you.site
+  var again = copy before, daily = List<Text>()
+  for _ in 0..days {
+    had = again.field.deposits[site].left().mg()
+    again.perform(:dig(1))
+    daily.push(weight(had - again.field.deposits[site].left().mg()))
+  }
+
+  expect again == after
+
+  gone = left_mg(before) - left_mg(after)
+  tool = if before.you.troughs.has(site) { "through the trough" } else { "by hand" }
+  told = answer.replace("\n", " ")
+  expect number_before("day", told) == days
+  expect told.contains("and wash {weight(gone)} {tool}.")
+  expect told.contains("Day by day: {daily.join(", ")}.") == (days > 1 and gone > 0)
+  expect told.contains("nothing to be had") == (daily[days - 1] == "0 mg")
+}
+
+fn left_mg(summer: Summer) -> Int { summer.field.deposits.sum(deposit => deposit.left().mg()) }
+
+test "all summer, the player is told just what left the gravel" (seed: u32, whim: u32) {
+  var game = Game(seed), rng = random.new(whim)
+  spring = game.summer
+  while not game.is_over() {
+    before = game.summer
+    line = likely_line(spring.field.river, edit rng)
+    answer = game.answer(line)
+    after = game.summer
+    if after == before { continue }
+
+    site = before.you.site
+    match line.words().list() {
+      ["pan", name] => {
+        patch = Patch.from_name(name) else panic("the line names a patch")
+        check_pan(answer, patch, before.field.deposits[site], after.field.deposits[site])
+        texture = after.you.samples[before.you.samples.size].texture
+        for each in Texture.all { expect answer.contains(" {each.name} ") == (texture == each) }
+      }
+      ["dig", days] =>
+        check_dig(answer, days.to_int() else panic("the line has days"), before, after)
+      else => {}
+    }
+
+    if not game.is_over() {
+      expect answer.ends_with("| pouch {weight(left_mg(spring) - left_mg(after))}]")
+    }
+  }
+
+  expect game.ending().starts_with(autumn.report(spring, game.summer))
+}
+
+test "the status line counts the days, and what's left on the mule" {
+  expect last_answer(["f4", "pan", "stake", "build", "dig 10"])
+    .ends_with("[Day 19 | at F4 | 100 meals | 2 stakes | nails for 1 trough | pouch 258.9 g]")
 }

@@ -1,3 +1,6 @@
+import ./deposit { Patch }
+import ./summer { Work }
+
 test "autumn shows every vein, and fits in 80 columns" (seed: u32) {
   spring = Summer(seed)
   page = report(spring, spring)
@@ -28,4 +31,113 @@ test "hindsight spends the summer's food, and playing that way earns the best ve
   expect knowing.you.troughs.size == 2 and knowing.you.meals < 3
   page = report(spring, knowing)
   expect page.contains("100%") and page.ends_with("name it after you.")
+}
+
+// A trough at the mother lode, a claim that's dug by hand just below it, and pans down to the
+// mouth.
+fn after_a_season(spring: Summer) -> Summer {
+  course = spring.field.river.course(spring.field.veins[0].site)
+  var summer = set_up_at(spring, course[0])
+  for work in [Work.dig(6), :walk(course[1]), :stake, :dig(4)] { summer.perform(work) }
+  for site in course[2..] {
+    summer.perform(:walk(site))
+    summer.perform(:pan(:middle))
+  }
+
+  summer
+}
+
+// Weighs the gravel itself, and not the deposit's own account of it, which the report prints.
+fn in_gravel(summer: Summer, site: SiteId) -> Int {
+  Patch.all.sum(patch => summer.field.deposits[site].left_in(patch).mg())
+}
+
+// Reads the pin in front of a site's label, and the caption under it.
+fn marks_at(label: Str, lines: [List<Char>]) -> Marks {
+  wanted = label.char_list()
+  for row, line in lines {
+    for column in 2..line.size - 1 {
+      if line[column..column + 2] != wanted { continue }
+      under = List.filled_by(6, at => "{lines[row + 1].get(column - 2 + at) else ' '}")
+      pin = line[column - 2]
+      return Marks { pin: if pin == '─' { none } else { pin }, caption: under.join("") }
+    }
+  }
+
+  panic("every site is drawn")
+}
+
+test "the map has each vein, each claim and the spring's grams at their own sites" (seed: u32) {
+  spring = Summer(seed)
+  ended = after_a_season(spring)
+  lines = report(spring, ended).lines().map(line => line.char_list())
+  for id, site in spring.field.river.sites {
+    marks = marks_at(site.label(), lines)
+    has_vein = spring.field.veins.any(vein => vein.site == id)
+    expect marks.pin == if has_vein { '*' } else { none }
+    expect marks.caption[..1] == match ended.you.claims.find(id) {
+      some(0) => "#"
+      some(_) => "+"
+      none => " "
+    }
+
+    mg = in_gravel(spring, id)
+    expect marks.caption[1..].trim() == if mg == 0 { "" } else { "{(mg + 999) / 1000}g" }
+  }
+}
+
+test "the vein that sheds the most is named as the mother lode, and the rest after it" (seed: u32) {
+  spring = Summer(seed)
+  field = spring.field
+  labels = field.veins.sorted_by(vein => -vein.shed.mg()).map(vein => field.river.label(vein.site))
+  expect report(spring, spring)
+    .lines()
+    .has("The mother lode was at {labels[0]}. Lesser veins: {labels[1..].sorted().join(", ")}.")
+}
+
+fn expect_row(row: Str, title: Str, sites: [SiteId], spring: Summer, ended: Summer) {
+  had = sites.sum(site => in_gravel(spring, site))
+  left = sites.sum(site => in_gravel(ended, site))
+  expect row.starts_with(title)
+  expect row.words().list().last_items(6).join(" ")
+    == "{weight(had)} {weight(had - left)} {weight(left)}"
+}
+
+test "each row of the ledger has what its gravel held in spring, lost and still holds" (seed: u32) {
+  spring = Summer(seed)
+  ended = after_a_season(spring)
+  river = spring.field.river
+  ranked = river.ids().sorted_by(site => -in_gravel(spring, site))
+  listed = ranked[..6] + ranked[6..].filter(site => ended.you.claims.has(site))
+
+  page = report(spring, ended)
+  table_text = page.split_text("\n\n").first_where(block => block.starts_with("Site"))
+    else panic("there's a ledger")
+  rows = table_text.lines()
+  expect rows.size == listed.size + 3
+  expect rows[0].words().list().join(" ") == "Site In spring You took Still there"
+  for at, site in listed {
+    expect_row(rows[at + 1], river.label(site), [site], spring, ended)
+  }
+
+  others = ranked.filter(site => not listed.has(site))
+  expect_row(rows[listed.size + 1], "Everywhere else", others, spring, ended)
+  expect_row(rows[listed.size + 2], "The whole river", ranked, spring, ended)
+}
+
+test "the player takes home what left the gravel, and is measured against hindsight" (seed: u32) {
+  spring = Summer(seed)
+  ended = after_a_season(spring)
+  knowing = hindsight(spring)
+  river = spring.field.river
+  ranked = river.ids().sorted_by(site => -in_gravel(spring, site))
+  expect knowing.you.troughs.sorted() == ranked[..2].sorted()
+
+  took = ranked.sum(site => in_gravel(spring, site) - in_gravel(ended, site))
+  best = ranked.sum(site => in_gravel(spring, site) - in_gravel(knowing, site))
+  labels = knowing.you.troughs.map(site => river.label(site))
+  page = report(spring, ended).replace("\n", " ")
+  expect page.contains("You take home {weight(took)} of gold.")
+  expect page.contains("troughs at {labels[0]} and {labels[1]} would have washed {weight(best)}.")
+  expect page.contains("You got {took * 100 / best}% of that.")
 }

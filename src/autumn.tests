@@ -141,3 +141,17 @@ test "the player takes home what left the gravel, and is measured against hindsi
   expect page.contains("troughs at {labels[0]} and {labels[1]} would have washed {weight(best)}.")
   expect page.contains("You got {took * 100 / best}% of that.")
 }
+
+test "no other way to share the days between hindsight's two sites pays more" (seed: u32) {
+  spring = Summer(seed)
+  knowing = hindsight(spring)
+  sites = knowing.you.troughs
+  days = knowing.you.diggings.size
+  for first_days in 1..days {
+    var summer = set_up_at(spring, sites[0])
+    summer.perform(:dig(first_days))
+    summer = set_up_at(summer, sites[1])
+    summer.perform(:dig(days - first_days))
+    expect summer.you.pouch_mg() <= knowing.you.pouch_mg()
+  }
+}

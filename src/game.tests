@@ -155,3 +155,21 @@ test "the status line counts the days, and what's left on the mule" {
   expect last_answer(["f4", "pan", "stake", "build", "dig 10"])
     .ends_with("[Day 19 | at F4 | 100 meals | 2 stakes | nails for 1 trough | pouch 258.9 g]")
 }
+
+test "looking around names the sites above and below" {
+  expect last_answer(["a3", "look"]).contains(
+    "  Up:   A4 (slow bend), or the fork to C1 (bedrock ledge)\n  Down: A2 (gravel bar)\n"
+  )
+}
+
+test "each refusal gives its own reason" {
+  (lines, reason) = each(
+    ("a1", "You're already there."),
+    ("stake stake", "This site is already your claim."),
+    ("stake up stake up stake up stake", "You've driven all of your stakes."),
+    ("dig", "You can only dig or build on a claim that you've staked."),
+    ("stake build build", "You already have a trough here."),
+    ("stake build up stake build up stake build", "You have no nails left for another trough."),
+  )
+  expect last_answer(lines.words().list()) == reason
+}

@@ -86,3 +86,20 @@ test "on many rivers, one of the three richest sites is a bend far from any vein
 
   expect rivers >= 20
 }
+
+test "on the whole, sites that pan rough are half as rich again as others that show color" {
+  var rough = List<Int>(), others = List<Int>()
+  for seed in 0..60 {
+    field = Goldfield(u32(seed))
+    for site, deposit in field.deposits {
+      texture = field.texture_at(site, deposit.yield_of(:pan(:head))) else continue
+      if texture == :rough {
+        rough.push(deposit.left().mg())
+      } else {
+        others.push(deposit.left().mg())
+      }
+    }
+  }
+
+  expect rough.sum() / rough.size * 2 > others.sum() / others.size * 3
+}

@@ -49,3 +49,16 @@ test "the notebook doesn't call gold rough that looked worn in the pan" {
   expect map(some_river(), you).contains(" 96w ")
   expect notes(some_river(), you).contains(" 96 mg worn ")
 }
+
+test "a trace of gold never looks like none on the map" {
+  blank = Sample { site: 0, patch: :head, gold: Gold {}, texture: none }
+  speck = Sample { site: 0, patch: :tail, gold: Gold { specks: 1 }, texture: :fine }
+  expect map(some_river(), Prospector { samples: [blank, blank, speck] }).contains(" 1f ")
+}
+
+test "the notes keep each claim's diggings apart" {
+  var you = seasoned()
+  you.diggings.push(Digging { site: 1, washing: :by_hand, gold: Gold { flakes: 70 } })
+  page = notes(some_river(), you)
+  expect page.lines()[3].ends_with(" 700 mg") and page.lines()[4].ends_with(" 2.5 g")
+}

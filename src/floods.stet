@@ -68,6 +68,7 @@ pub fn carry(shed: Gold, course: [Bed], floods: [Strength]) -> Trail {
 
   var settled = List.filled(course.size, Gold {}), lost_to_sea = Gold {}
   for done, flood in floods {
+    // Between floods, no gold is on the move.
     invariant total_weight(settled) + lost_to_sea.weight() == shed.weight() * done
 
     var arriving = shed

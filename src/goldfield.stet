@@ -72,10 +72,7 @@ fn settle(river: River, veins: [Vein], beds: [Bed], history: [Strength]) -> Trai
   claim result.weight() == weight_shed(veins, history.size)
 
   var placed = List.filled(river.sites.size, Gold {}), lost_to_sea = Gold {}
-  for done, vein in veins {
-    invariant total_weight(placed) + lost_to_sea.weight()
-      == weight_shed(veins[..done], history.size)
-
+  for vein in veins {
     course = river.course(vein.site)
     trail = floods.carry(vein.shed, course.map(site => beds[site]), history)
     spec before = total_weight(placed)

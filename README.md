@@ -41,26 +41,50 @@ To watch a short season:
 
 ## What's proved
 
+The river:
+
 - Gold lies only at a vein or downstream from one.
+- The floods neither make nor lose gold. What they leave at the sites and carry to the sea weighs just
+  what the veins shed, however the trails meet. How much each site's deposit gets is only tested.
+
+The work:
+
 - Each grain that the floods left at a site is either still there or has been recovered, and the
   pouch weighs exactly what has left the gravel.
-- No pan or other work adds a grain to any patch of gravel, or changes the veins or where gold was
-  placed. A washing touches only one site, and a pan only one patch.
-- The same washing of the same gravel never pays more than it did before.
-- All work costs at least a meal, and refused work changes nothing. With a meal left, you can always
-  pan.
+- No work adds a grain to any patch of gravel, or changes the veins or where gold was placed.
+- A pan gets 1/100 of one patch where you stand, and leaves every other patch on the river as it was.
+  Each day of a dig gets 1/25 of the site's three patches, or 1/8 if your trough is there, and touches
+  no other site. Shares are rounded down for each size of grain. No other work touches any gravel.
+- All summer, the same washing of the same gravel never pays more than it did before.
+- Work costs the meals in the table above, and is done whenever the rules allow it and you have the
+  food. Refused work changes nothing. With a meal left, you can always pan.
 - You dig and build only on your own claims, and have at most three claims and two troughs.
+- A pan that looks rough is at most two steps below a vein. That's so because the game checks the
+  distance for every pan. The mix of grains alone wouldn't ensure it.
 
-These hold whenever the code returns. Indexes and arithmetic are checked at run time.
+Those proofs start once a line has been read as some work, and stop at what's recorded of it. Putting
+the record into words is only tested.
+
+The secret:
+
+- No answer or refusal depends on anything hidden, apart from the grains that you've washed and how
+  they looked. Two games with the same map and the same notebook answer any line alike, unless it
+  washes different gold in them (src/secrecy.stet).
+- No order is answered once autumn has been revealed.
+
+That the program prints nothing else is only tested. The river's number is no secret, so you can see
+its autumn by playing it twice.
+
+All of these hold whenever the code returns. Indexes and arithmetic are checked at run time.
 
 ## What's only tested
 
-- That the floods neither make nor lose gold, that gold gets finer with distance, that a rough pan is
-  within two steps of a vein, and that far bends are often rich.
+- That each site holds the sum of what the veins above it left there, that gold gets finer with
+  distance, that rough pans tend to mark rich gravel, and that far bends are often rich.
+- The shape of the river, and where its veins may lie.
 - That sampling for a while beats both digging blind and sampling all summer, for simple players on
   60 rivers.
-- The exact prices and shares, and that work is done where you stand, with the tool that's there.
-- Reading orders, and all that's printed, including the maps and the autumn report.
-
-Nothing is given away before autumn because the narration and the notebook are never handed the
-goldfield. That's a matter of design, with no proof.
+- Reading orders, and that mistakes, the notebook and looking around are free.
+- All that's printed. Over whole summers on generated rivers, each pan's grains, each dig's days and
+  total, and the pouch are compared with what left the gravel. Autumn's map, ledger and reckoning are
+  compared with the veins and the gravel. The notebook and the other text are tested on examples.

@@ -68,8 +68,9 @@ the record into words is only tested.
 The secret:
 
 - No answer or refusal depends on anything hidden, apart from the grains that you've washed and how
-  they looked. Two games with the same map and the same notebook answer any line alike, unless it
-  washes different gold in them (src/secrecy.stet).
+  they looked. Take two games with the same map, played the same way with the same finds so far. Any
+  line does the same work in both, and gets the same answer unless it washes different gold in them
+  (src/secrecy.stet).
 - No order is answered once autumn has been revealed.
 
 That the program prints nothing else is only tested. The river's number is no secret, so you can see

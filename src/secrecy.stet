@@ -9,6 +9,22 @@ spec fn Game.seems_like(self, other: Game) -> Bool {
     and @has_gone_home == other.has_gone_home
 }
 
+// Whether two games agree on all that the player has done, whatever gold it turned up.
+spec fn Game.has_worked_like(self, other: Game) -> Bool {
+  you = @summer.you
+  they = other.summer.you
+  @has_gone_home == other.has_gone_home
+    and you == Prospector { ..they, samples: you.samples, diggings: you.diggings }
+    and you.samples.size == they.samples.size
+    and you.diggings.size == they.diggings.size
+    and (every at, sample in you.samples {
+      sample.site == they.samples[at].site and sample.patch == they.samples[at].patch
+    })
+    and every at, digging in you.diggings {
+      digging.site == they.diggings[at].site and digging.washing == they.diggings[at].washing
+    }
+}
+
 spec fn Game.has_washed_like(self, other: Game) -> Bool {
   @summer.you.samples == other.summer.you.samples
     and @summer.you.diggings == other.summer.you.diggings
@@ -22,8 +38,9 @@ pub proof fn look_and_end_keep_secret(one: Game, other: Game) {
   claim one.is_over() == other.is_over()
 }
 
-// Types any line into two games that seem alike. Unless it washes different gold in them, it gets
-// the same answer and leaves them alike, so the same goes for the next line.
+// Types any line into two games that seem alike. It does the same work in both, or is refused in
+// both. Unless that work washes different gold in them, it gets the same answer and leaves them
+// alike, so the same goes for the next line.
 pub fn answer_keeps_secret(edit one: Game, edit other: Game, line: Str) -> ProofOnly<Bool>
     fails nothing {
   proved require one.seems_like(other)
@@ -31,6 +48,10 @@ pub fn answer_keeps_secret(edit one: Game, edit other: Game, line: Str) -> Proof
   claim result
 
   is_same_answer = one.answer(line) == other.answer(line)
+  prove one.has_worked_like(other)
   prove if one.has_washed_like(other) { one.seems_like(other) }
-  proof_only(if one.has_washed_like(other) { is_same_answer and one.seems_like(other) })
+  proof_only(
+    one.has_worked_like(other)
+      and if one.has_washed_like(other) { is_same_answer and one.seems_like(other) }
+  )
 }

@@ -67,6 +67,7 @@ the record into words is only tested.
 
 The secret:
 
+- You start in the same place, with the same supplies and an empty notebook, wherever the gold is.
 - No answer or refusal depends on anything hidden, apart from the grains that you've washed and how
   they looked. Take two games with the same map, played the same way with the same finds so far. Any
   line does the same work in both, and gets the same answer unless it washes different gold in them

@@ -98,7 +98,12 @@ pub type Summer { pub readonly field: Goldfield, pub readonly you: Prospector }
     @field.pays_at_most(digging.site, digging.washing, digging.gold)
   }
 
-pub fn Summer.new(seed: u32) -> Summer { Summer { field: Goldfield(seed), you: Prospector {} } }
+pub fn Summer.new(seed: u32) -> Summer {
+  // The player starts the same way on every river, so the start gives nothing away.
+  claim result.you == Prospector {}
+
+  Summer { field: Goldfield(seed), you: Prospector {} }
+}
 
 pub fn Summer.is_over(self) -> Bool { @you.is_out_of_food() }
 

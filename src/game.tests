@@ -173,3 +173,9 @@ test "each refusal gives its own reason" {
   )
   expect last_answer(lines.words().list()) == reason
 }
+
+test "the help doesn't write off rapids, which can be among a river's richest sites" {
+  var game = Game(14085)
+  expect game.ending().contains("A5  rapids           110.2 g")
+  expect not game.answer("help").contains("next to nothing")
+}

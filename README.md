@@ -25,8 +25,9 @@ Type one order on each line. The map needs a terminal with UTF-8 and 80 columns.
 | `home` | Ends the summer | |
 
 A rough pan means that a vein is within two steps. Slow bends can be rich far from any vein, and
-rapids hold so little that a blank pan there proves nothing. This is part of a notebook's map, with
-the milligrams in a pan, and whether they were rough, worn or fine:
+rapids hold the least. A blank pan proves nothing, least of all in rapids: a lean patch can show no
+color even at a vein. This is part of a notebook's map, with the milligrams in a pan, and whether a
+site's pans, taken together, were rough, worn or fine:
 
     ── A1 ───~A2~─┴─(A3)─┬─(A4)─┴─ A5 ─┬─~A6~─┴─ A7 ───[A8]───[A9] Antler
              28f         │ 732w        │ 336r
@@ -83,6 +84,7 @@ All of these hold whenever the code returns. Indexes and arithmetic are checked 
 
 - That each site holds the sum of what the veins above it left there, that gold gets finer with
   distance, that rough pans tend to mark rich gravel, and that far bends are often rich.
+- What the help says about ledges, bends and rapids.
 - The shape of the river, and where its veins may lie.
 - That sampling for a while beats both digging blind and sampling all summer, for simple players on
   60 rivers.

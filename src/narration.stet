@@ -41,7 +41,7 @@ pub fn help() -> Text {
 
     Gold only travels downstream, so at a fork, try both branches. A rough pan
     means a vein within two steps. Ledges catch coarse gold, slow bends catch all
-    kinds even far from a vein, and rapids hold next to nothing. Gravel is uneven:
+    kinds even far from a vein, and rapids hold the least. Gravel is uneven:
     pans try its head, middle and tail in turn, or you can choose, as in pan tail.
     A trough washes three times what you can by hand, but no gravel ever refills.
     """

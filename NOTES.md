@@ -4,8 +4,17 @@
 - Does a sample take gold out of the ground? The spec speaks of "the remaining gold", so here it
   does. The player keeps what's in the pan, and every other grain stays where it was.
 - Must reworked gravel yield strictly less? Here each washing takes a fixed share of what's left, in
-  whole grains, so two washings in a row can tie. A better tool can also get more than a worse one
-  did before it.
+  whole grains, so repeated pans often tie: on river 7, A1's head pans 60 mg five times running. A
+  better tool can also get more than a worse one did before it.
+- Should the map mark a site as rough if any pan there was? Here it judges the pans together, which
+  can hide the clue that a vein is near. On river 1, D1 pans worn, rough and worn, and the map says
+  worn. About two rivers in five have such a site.
+- Should a vein always pan rough? Here gold from further up can swamp it, as at A5 on river 4628.
+  About three rivers in a hundred have a vein where no patch's first pan is rough.
+- Should the river's number be kept back until autumn? Here it's printed at the start, so a player
+  can see the whole river by running a second game with it.
+- Should autumn measure the pouch against the best possible summer? Here it uses a simple plan, which
+  can be beaten on most rivers: three claims get 111% of it on river 840.
 
 ## Rules that must always hold
 1. Gold lies only at a vein or downstream from one.
@@ -18,7 +27,8 @@
 
 ## Other rules that a player would notice
 - Provisions are the only clock. Summer ends with the last meal, on `home` or `quit`, or when the
-  input ends, and autumn is shown each time. The way home is free, and nothing is saved.
+  input ends, and autumn is shown each time. Ctrl-C, or input that can't be read, ends the game with
+  no autumn. The way home is free, and nothing is saved.
 - A step, a pan or a stake takes half a day, and a trough takes three days.
 - Work that needs more meals than are left is refused whole, and not done in part.
 - Stakes and troughs can't be moved.
@@ -32,7 +42,7 @@
   together, but calls them rough only if one of them was.
 - A plain `pan` tries the patch that has been panned least.
 - The map shows the average of every pan at a site, and the notes show the latest from each patch.
-- Weights from a gram up are shown rounded down to a tenth. The maps round up, so that a trace of
-  gold never looks like none.
+- A pan is always shown in milligrams. Other weights from a gram up are shown rounded down to a
+  tenth. The maps round up, so that a trace of gold never looks like none.
 - Autumn measures the pouch against a summer with troughs at the two richest sites. That isn't always
   the best plan, so more than 100% is possible.

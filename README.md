@@ -63,8 +63,8 @@ The work:
 - A pan that looks rough is at most two steps below a vein. That's so because the game checks the
   distance for every pan. The mix of grains alone wouldn't ensure it.
 
-Those proofs start once a line has been read as some work, and stop at what's recorded of it. Putting
-the record into words is only tested.
+Those proofs are about the work itself, and what's recorded of it. That a line starts the work that
+it asks for, and that the record is put into the right words, are only tested.
 
 The secret:
 

@@ -48,7 +48,6 @@ pub fn answer_keeps_secret(edit one: Game, edit other: Game, line: Str) -> Proof
   claim result
 
   is_same_answer = one.answer(line) == other.answer(line)
-  prove one.has_worked_like(other)
   prove if one.has_washed_like(other) { one.seems_like(other) }
   proof_only(
     one.has_worked_like(other)

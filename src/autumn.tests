@@ -1,4 +1,5 @@
 import ./deposit { Patch }
+import ./reading_maps { marks_at }
 import ./summer { Work }
 
 test "autumn shows every vein, and fits in 80 columns" (seed: u32) {
@@ -50,21 +51,6 @@ fn after_a_season(spring: Summer) -> Summer {
 // Weighs the gravel itself, and not the deposit's own account of it, which the report prints.
 fn in_gravel(summer: Summer, site: SiteId) -> Int {
   Patch.all.sum(patch => summer.field.deposits[site].left_in(patch).mg())
-}
-
-// Reads the pin in front of a site's label, and the caption under it.
-fn marks_at(label: Str, lines: [List<Char>]) -> Marks {
-  wanted = label.char_list()
-  for row, line in lines {
-    for column in 2..line.size - 1 {
-      if line[column..column + 2] != wanted { continue }
-      under = List.filled_by(6, at => "{lines[row + 1].get(column - 2 + at) else ' '}")
-      pin = line[column - 2]
-      return Marks { pin: if pin == '─' { none } else { pin }, caption: under.join("") }
-    }
-  }
-
-  panic("every site is drawn")
 }
 
 test "the map has each vein, each claim and the spring's grams at their own sites" (seed: u32) {

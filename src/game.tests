@@ -2,6 +2,7 @@ import random { Rng }
 import ./deposit { Deposit }
 import ./gold { Gold, Texture }
 import ./narration { weight }
+import ./reading_maps { marks_at }
 
 fn last_answer(lines: [Str]) -> Text {
   var game = Game(7), answer = ""
@@ -178,4 +179,26 @@ test "the help doesn't write off rapids, which can be among a river's richest si
   var game = Game(14085)
   expect game.ending().contains("A5  rapids           110.2 g")
   expect not game.answer("help").contains("next to nothing")
+}
+
+// Pans a site once for each of the looks that it should show, and reads its caption on the map.
+fn reading_after(seed: u32, label: Str, looks: [Str]) -> Text {
+  var game = Game(seed)
+  _ = game.answer("go {label}")
+  for look in looks { expect game.answer("pan").contains(" {look}") }
+  marks_at(label, game.answer("map").lines().map(line => line.char_list())).caption.trim()
+}
+
+test "the map keeps a rough pan, whatever is panned before or after it" {
+  (seed, label, looks, reading) = each(
+    (1, "D1", "worn,rough,worn", "175r"),
+    (241, "D1", "fine,rough,fine", "42r"),
+    (28, "H1", "rough", "94r"),
+    (28, "H1", "rough,worn,No color", "35r"),
+  )
+  expect reading_after(u32(seed), label, looks.split(',').list()) == reading
+}
+
+test "with no rough pan, the map takes a site's pans together" {
+  expect reading_after(46, "A4", ["fine", "worn", "worn"]) == "245f"
 }

@@ -3,10 +3,10 @@
 import unicode
 import ./chart { Marks }
 import ./deposit { Patch }
-import ./gold { Gold }
+import ./gold { Gold, Texture }
 import ./narration { weight }
 import ./river { River, SiteId }
-import ./summer { Prospector }
+import ./summer { Prospector, Sample }
 
 pub fn map(river: River, you: Prospector) -> Text {
   drawing = chart.draw(river, site => Marks {
@@ -27,11 +27,24 @@ fn reading(you: Prospector, site: SiteId) -> Text {
   samples = you.samples_at(site)
   if samples.is_empty() { return "" }
 
+  texture = overall_texture(samples) else return " 0"
+  "{samples.sum(sample => sample.gold.mg()).ceil_div(samples.size)}{texture.name[..1]}"
+}
+
+// The look that the map gives a site with these pans.
+fn overall_texture(samples: [Sample]) -> Texture? {
+  // A rough pan is never lost among the others.
+  claim if any sample in samples { sample.texture == :rough } { result == :rough }
+
+  // The look is one that a pan had, and there's none only if every pan was blank.
+  claim result is none or any sample in samples { sample.texture == result }
+  claim if result is none {
+    every sample in samples { sample.texture is none }
+  }
+
   var total = Gold {}
   for sample in samples { total = total.plus(sample.gold) }
-  may_be_rough = samples.any(sample => sample.texture == :rough)
-  texture = total.texture(may_be_rough) else return " 0"
-  "{total.mg().ceil_div(samples.size)}{texture.name[..1]}"
+  total.texture(may_be_rough: samples.any(sample => sample.texture == :rough))
 }
 
 pub fn notes(river: River, you: Prospector) -> Text {

@@ -1,5 +1,6 @@
 import random
-import ./summer { Digging, Sample }
+import ./reading_maps { marks_at }
+import ./summer { Digging }
 
 fn some_river() -> River {
   var rng = random.new(7)
@@ -61,4 +62,41 @@ test "the notes keep each claim's diggings apart" {
   you.diggings.push(Digging { site: 1, washing: :by_hand, gold: Gold { flakes: 70 } })
   page = notes(some_river(), you)
   expect page.lines()[3].ends_with(" 700 mg") and page.lines()[4].ends_with(" 2.5 g")
+}
+
+// With few sites and few grains, pans of every look often meet at one site.
+type FewGrains = Size where it <= 12
+type NearMouth = SiteId where it <= 2
+data Pan { site: NearMouth, coarse: FewGrains, flakes: FewGrains, specks: u8, is_near_vein: Bool }
+
+fn Pan.sample(self) -> Sample {
+  gold = Gold { coarse: @coarse, flakes: @flakes, specks: @specks }
+  Sample { site: @site, patch: :head, gold, texture: gold.texture(may_be_rough: @is_near_vein) }
+}
+
+// The map's rule, written out from NOTES.md.
+fn expected_reading(samples: [Sample]) -> Text {
+  if samples.is_empty() { return "" }
+  mg = samples.sum(sample => sample.gold.mg())
+  if mg == 0 { return "0" }
+
+  average = (mg + samples.size - 1) / samples.size
+  if samples.any(sample => sample.texture == :rough) { return "{average}r" }
+  specks_mg = samples.sum(sample => 2 * sample.gold.specks)
+  if 4 * specks_mg >= mg { "{average}f" } else { "{average}w" }
+}
+
+test "after every pan, the map has each site's average, and is rough if any pan there was" (
+  pans: List<Pan>,
+) {
+  river = some_river()
+  var you = Prospector {}
+  for pan in pans {
+    you.samples.push(pan.sample())
+    lines = map(river, you).lines().map(line => line.char_list())
+    for site in 0..=3 {
+      expect marks_at(river.label(site), lines).caption.trim()
+        == expected_reading(you.samples.filter(sample => sample.site == site))
+    }
+  }
 }

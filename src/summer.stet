@@ -26,6 +26,9 @@ pub const heavy_day_meals = 3
 pub const build_days = 3
 
 pub data Sample { site: SiteId, patch: Patch, gold: Gold, texture: Texture? }
+  // A pan's look fits its grains. They don't tell whether it was near enough a vein to be rough.
+  where texture == gold.texture(may_be_rough: texture == :rough)
+
 pub data Digging { site: SiteId, washing: Washing, gold: Gold }  // One day's.
 
 // All that the player has and knows.

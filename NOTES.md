@@ -6,9 +6,6 @@
 - Must reworked gravel yield strictly less? Here each washing takes a fixed share of what's left, in
   whole grains, so repeated pans often tie: on river 7, A1's head pans 60 mg five times running. A
   better tool can also get more than a worse one did before it.
-- Should the map mark a site as rough if any pan there was? Here it judges the pans together, which
-  can hide the clue that a vein is near. On river 1, D1 pans worn, rough and worn, and the map says
-  worn. About two rivers in five have such a site.
 - Should a vein always pan rough? Here gold from further up can swamp it, as at A5 on river 4628.
   About three rivers in a hundred have a vein where no patch's first pan is rough.
 - Should the river's number be kept back until autumn? Here it's printed at the start, so a player
@@ -24,6 +21,8 @@
 5. All work costs provisions, I can't spend what I don't have, and a refused order costs nothing.
 6. The clues are honest: rough gold means that a vein is near, and following it pays.
 7. Until autumn, I'm told only about the gold that I've washed myself.
+8. Once a pan at a site has looked rough, the map marks that site rough for the rest of the summer.
+9. The map never gives a site a look that none of my pans there had.
 
 ## Other rules that a player would notice
 - Provisions are the only clock. Summer ends with the last meal, on `home` or `quit`, or when the
@@ -38,10 +37,12 @@
 - Orders can be in either case, and blank lines are ignored. `u`, `d`, `p`, `l`, `m` and `n` are short
   for `up`, `down`, `pan`, `look`, `map` and `notes`.
 - A pan looks rough if half of its weight is coarse and a vein is at most two steps upstream.
-  Otherwise it's fine if a quarter of its weight is specks, or else worn. The map judges a site's pans
-  together, but calls them rough only if one of them was.
+  Otherwise it's fine if a quarter of its weight is specks, or else worn.
+- The map marks a site rough if any pan there was. Otherwise it takes the site's pans together, and
+  calls them fine if a quarter of their weight is specks, or else worn.
 - A plain `pan` tries the patch that has been panned least.
-- The map shows the average of every pan at a site, and the notes show the latest from each patch.
+- The map shows the average of every pan at a site, blank ones included, and the notes show the
+  latest from each patch.
 - A pan is always shown in milligrams. Other weights from a gram up are shown rounded down to a
   tenth. The maps round up, so that a trace of gold never looks like none.
 - Autumn measures the pouch against a summer with troughs at the two richest sites. That isn't always

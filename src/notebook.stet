@@ -42,9 +42,11 @@ fn overall_texture(samples: [Sample]) -> Texture? {
     every sample in samples { sample.texture is none }
   }
 
+  if samples.any(sample => sample.texture == :rough) { return :rough }
+
   var total = Gold {}
   for sample in samples { total = total.plus(sample.gold) }
-  total.texture(may_be_rough: samples.any(sample => sample.texture == :rough))
+  total.texture(may_be_rough: false)
 }
 
 pub fn notes(river: River, you: Prospector) -> Text {

@@ -24,11 +24,20 @@ pub fn claim_mark(you: Prospector, site: SiteId) -> Char {
 
 // The average pan at a site, with the initial of its texture.
 fn reading(you: Prospector, site: SiteId) -> Text {
+  // The initial is r exactly when a pan at this site was rough, and never one that no pan here had.
+  claim result.ends_with("r") == has_found(you, site, :rough)
+  claim if result.ends_with("w") { has_found(you, site, :worn) }
+  claim if result.ends_with("f") { has_found(you, site, :fine) }
+
   samples = you.samples_at(site)
   if samples.is_empty() { return "" }
 
   texture = overall_texture(samples) else return " 0"
   "{samples.sum(sample => sample.gold.mg()).ceil_div(samples.size)}{texture.name[..1]}"
+}
+
+spec fn has_found(you: Prospector, site: Int, texture: Texture) -> Bool {
+  any sample in you.samples { sample.site == site and sample.texture == texture }
 }
 
 // The look that the map gives a site with these pans.

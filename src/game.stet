@@ -21,6 +21,14 @@ pub fn Game.answer(edit self, line: Str) -> Text {
 }
 
 fn Game.obey(edit self, order: Order) -> Text {
+  // The notebook is drawn from all of the player's own work, and opening it changes nothing.
+  claim if order is :map {
+    result.starts_with(notebook.map(@summer.field.river, @summer.you))
+  }
+
+  claim if order is :notes { result == notebook.notes(@summer.field.river, @summer.you) }
+  claim if order is :map | :notes { self == old self }
+
   match action_for(order, @summer.field.river, @summer.you) {
     :say(text) => text
     :work(work) => @work(work)

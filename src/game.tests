@@ -3,6 +3,7 @@ import ./deposit { Deposit }
 import ./gold { Gold, Texture }
 import ./narration { weight }
 import ./reading_maps { marks_at }
+import ./river { Site }
 
 fn last_answer(lines: [Str]) -> Text {
   var game = Game(7), answer = ""
@@ -201,4 +202,119 @@ test "the map keeps a rough pan, whatever is panned before or after it" {
 
 test "with no rough pan, the map takes a site's pans together" {
   expect reading_after(46, "A4", ["fine", "worn", "worn"]) == "245f"
+}
+
+test "the notebook shows the pans, claims, trough and digging of a short season" {
+  var game = Game(7)
+  for line in ["go f4", "pan", "pan tail", "stake", "build", "dig 2", "down", "pan", "stake"] {
+    _ = game.answer(line)
+  }
+
+  expect game.answer("map") == """
+                  ╭─ B1 ─── B2 ───~B3~ Bear
+                  │
+                  │                           ╭─(E1)───(E2) Elk
+                  │                           │
+                  │                    ╭─~D1~─┴─~D2~───[D3]─── D4 ─── D5  Dipper
+                  │                    │
+                  │                    │             ╭─[H1]───~H2~───(H3) Heron
+                  │                    │             │
+    ──[A1]─── A2 ─┴─(A3)─┬─(A4)───~A5~─┴─ A6 ─┬─~A7~─┴─ A8 ───[A9] Antler
+                         │                    │
+                         │                    ╰─ F1 ───~F2~─┬@[F3]───(F4) Fox
+                         │                                  │+322r  #1559r
+                         │                                  ╰─~G1~───[G2] Grouse
+                         │
+                         ╰─[C1]───[C2]─── C3  Crow
+
+    Water runs left.  (A1) slow bend   [A1] ledge   ~A1~ rapids   A1 gravel bar
+    @ you   + claim   # trough   120r: 120 mg a pan, r rough, w worn, f fine
+    [Day 13 | at F3 | 120 meals | 1 stake | nails for 1 trough | pouch 84.9 g]
+    """
+  expect game.answer("notes") == """
+    The latest pan from each patch:
+    Site  Ground         Head           Middle  Tail           Dug
+    F3+   bedrock ledge  322 mg rough   -       -              -
+    F4#   slow bend      1986 mg rough  -       1132 mg rough  81.5 g
+    """
+}
+
+// What a player would write down about one site, from the game's answers.
+data Diary { pans: List<SeenPan> = [], mark: Text = "", dug_mg: Int? = none }
+data SeenPan { patch: Patch, mg: Int, texture: Texture? }
+
+// A dig's total is printed rounded, so `washed_mg` gives it exactly.
+fn Diary.record(edit self, answer: Str, washed_mg: Int) {
+  if answer.starts_with("You drive a stake") { @mark = "+" }
+  if answer.contains("water runs down your trough") { @mark = "#" }
+  if answer.starts_with("You dig for") { @dug_mg = (@dug_mg else 0) + washed_mg }
+  for patch in Patch.all {
+    if not answer.starts_with("You swirl gravel from the {patch.name} ") { continue }
+    texture = Texture.all.first_where(each => answer.contains(" {each.name} "))
+    @pans.push(SeenPan { patch, mg: number_before("mg.", answer), texture })
+  }
+}
+
+fn Diary.check_caption(self, caption: Str) {
+  expect caption[..1].trim() == @mark
+  reading = caption[1..].trim()
+  mg = @pans.sum(pan => pan.mg)
+  looks = @pans.filter_map(pan => pan.texture)
+  if @pans.is_empty() {
+    expect reading == ""
+  } else if looks.is_empty() {
+    expect reading == "0"
+  } else {
+    expect looks.any(look => reading == "{mg.ceil_div(@pans.size)}{look.name[..1]}")
+    expect reading.ends_with("r") == looks.has(:rough)
+  }
+}
+
+// The site's row in the notes, with one space between its words.
+fn Diary.row(self, site: Site) -> Text? {
+  if @pans.is_empty() and @mark == "" { return none }
+  latest = Patch.all.map(patch => {
+    pan = @pans.last_where(each => each.patch == patch) else return "-"
+    if pan.texture is some(look) { "{pan.mg} mg {look.name}" } else { "no color" }
+  })
+
+  dug = @dug_mg.map(mg => weight(mg)) else "-"
+  "{site.label()}{@mark} {site.ground.title} {latest.join(" ")} {dug}"
+}
+
+test "all summer, map, notes and look show just what the player has done and seen" (
+  seed: u32,
+  whim: u32,
+) {
+  var game = Game(seed), rng = random.new(whim)
+  river = game.summer.field.river
+  var diaries = List.filled(river.sites.size, Diary {})
+  while not game.is_over() {
+    lines = game.answer("map").lines().map(line => line.char_list())
+    for id, diary in diaries {
+      marks = marks_at(river.label(id), lines)
+      expect marks.pin == if id == game.summer.you.site { '@' } else { none }
+      diary.check_caption(marks.caption)
+    }
+
+    rows = river.ids().filter_map(id => diaries[id].row(river.sites[id]))
+    notes = game.answer("notes")
+    if rows.is_empty() {
+      expect notes == "Your notebook is empty. Pan some gravel first."
+    } else {
+      expect notes.lines()[2..].map(row => row.words().list().join(" ")) == rows
+    }
+
+    look = game.answer("look").replace("\n", " ")
+    mark = diaries[game.summer.you.site].mark
+    expect look.contains("This is your claim.") == (mark != "")
+    expect look.contains("Your trough stands ready.") == (mark == "#")
+    for line in ["look", "map"] {
+      expect game.answer(line).ends_with(narration.status(river, game.summer.you))
+    }
+
+    had_mg = left_mg(game.summer)
+    answer = game.answer(likely_line(river, edit rng))
+    diaries[game.summer.you.site].record(answer, had_mg - left_mg(game.summer))
+  }
 }

@@ -23,6 +23,7 @@
 7. Until autumn, I'm told only about the gold that I've washed myself.
 8. Once a pan at a site has looked rough, the map marks that site rough for the rest of the summer.
 9. The map never gives a site a look that none of my pans there had.
+10. A short form of an order does just what the long form does, at the same cost.
 
 ## Other rules that a player would notice
 - Provisions are the only clock. Summer ends with the last meal, on `home` or `quit`, or when the
@@ -35,7 +36,8 @@
 - There are three or four veins, each on its own stream, at least four steps from the mouth.
 - At a fork, `up` keeps to the same stream. A site's label alone means `go` there.
 - Orders can be in either case, and blank lines are ignored. `u`, `d`, `p`, `l`, `m` and `n` are short
-  for `up`, `down`, `pan`, `look`, `map` and `notes`.
+  for `up`, `down`, `pan`, `look`, `map` and `notes`. `go up`, `go down`, `go home`, `quit`,
+  `claim`, `stake claim`, `build trough`, `notebook` and `?` are understood too.
 - A pan looks rough if half of its weight is coarse and a vein is at most two steps upstream.
   Otherwise it's fine if a quarter of its weight is specks, or else worn.
 - The map marks a site rough if any pan there was. Otherwise it takes the site's pans together, and

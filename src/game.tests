@@ -3,7 +3,7 @@ import ./deposit { Deposit }
 import ./gold { Gold, Texture }
 import ./narration { weight }
 import ./reading_maps { marks_at }
-import ./river { Site }
+import ./river { Site, SiteId }
 
 fn last_answer(lines: [Str]) -> Text {
   var game = Game(7), answer = ""
@@ -316,5 +316,49 @@ test "all summer, map, notes and look show just what the player has done and see
     had_mg = left_mg(game.summer)
     answer = game.answer(likely_line(river, edit rng))
     diaries[game.summer.you.site].record(answer, had_mg - left_mg(game.summer))
+  }
+}
+
+// Each order with all of its spellings, the long form first. Walks go to `site`.
+fn spellings(river: River, site: SiteId) -> List<(Order, Text)> {
+  label = river.label(site)
+  [
+    (:go(site), "go {label}, {label}"),
+    (:up, "up, u, go up"),
+    (:down, "down, d, go down"),
+    (:pan(none), "pan, p"),
+    (:pan(:head), "pan head, p head"),
+    (:pan(:middle), "pan middle, p middle"),
+    (:pan(:tail), "pan tail, p tail"),
+    (:stake, "stake, claim, stake claim"),
+    (:build, "build, build trough"),
+    (:dig(1), "dig 1, dig"),
+    (:look, "look, l"),
+    (:map, "map, m"),
+    (:notes, "notes, n, notebook"),
+    (:help, "help, ?"),
+    (:home, "home, quit, go home"),
+  ]
+}
+
+test "all summer, every spelling gets its order's answer and leaves the same game" (
+  seed: u32,
+  whim: u32,
+) {
+  var game = Game(seed), rng = random.new(whim)
+  river = game.summer.field.river
+  while not game.is_over() {
+    for (order, lines) in spellings(river, rng.below(river.sites.size)) {
+      var obeyed = copy game
+      answer = obeyed.obey(order)
+      expect obeyed.has_gone_home == (order == :home)
+      for line in lines.split_text(", ") {
+        var typed = copy game
+        expect typed.answer(if rng.below(2) == 0 { line } else { line.upper_ascii() }) == answer
+        expect typed == obeyed
+      }
+    }
+
+    _ = game.answer(likely_line(river, edit rng))
   }
 }

@@ -23,6 +23,37 @@ test "nothing is printed but the opening, the answers and the ending" with scena
   })
 }
 
+test "a summer of short forms is printed just as it is with the long ones" with scenarios {
+  with_game(() => {
+    short =
+      run_command("--seed 7", input: "u\ngo up\nu\ngo down\nd\np\np tail\nl\nm\nn\nquit\npan\n")
+    long = "up\nup\nup\ndown\ndown\npan\npan tail\nlook\nmap\nnotes\nhome\n"
+    expect short.exit_code == 0 and short == run_command("--seed 7", input: long)
+
+    statuses = short.stdout.lines().filter(line => line.starts_with("[Day "))
+    expect statuses.map(line => line.split_text(" | ").list()[1..3].join(", ")) == [
+      "at A1, 150 meals",
+      "at A2, 149 meals",
+      "at A3, 148 meals",
+      "at A4, 147 meals",
+      "at A3, 146 meals",
+      "at A2, 145 meals",
+      "at A2, 144 meals",
+      "at A2, 143 meals",
+      "at A2, 143 meals",
+      "at A2, 143 meals",
+    ]
+    expect short.stdout.contains("\n         235f ")
+    expect short.stdout.contains("""
+      A2    gravel bar  132 mg fine  -       338 mg fine  -
+
+      You load the mule and turn for home.
+
+      AUTUMN
+      """)
+  })
+}
+
 test "each line is answered before the next is typed" with scenarios {
   with_game(() => {
     process = start_command("", has_terminal: true)

@@ -1,22 +1,13 @@
 # Notes
 
 ## Open questions about the spec
-- Does a sample take gold out of the ground? The spec speaks of "the remaining gold", so here it
-  does. The player keeps what's in the pan, and every other grain stays where it was.
-- Must reworked gravel yield strictly less? Here each washing takes a fixed share of what's left, in
-  whole grains, so repeated pans often tie: on river 7, A1's head pans 60 mg five times running. A
-  better tool can also get more than a worse one did before it.
-- Should a vein always pan rough? Here gold from further up can swamp it, as at A5 on river 4628.
-  About three rivers in a hundred have a vein where no patch's first pan is rough.
-- Should the river's number be kept back until autumn? Here it's printed at the start, so a player
-  can see the whole river by running a second game with it.
-- Should autumn measure the pouch against the best possible summer? Here it uses a simple plan, which
-  can be beaten on most rivers: three claims get 111% of it on river 840.
+None.
 
 ## Rules that must always hold
 1. Gold lies only at a vein or downstream from one.
 2. Every grain in my pouch came out of the gravel, and the gravel is poorer by just that much.
-3. Washing the same gravel the same way again never pays more than it did before.
+3. The gold left in the gravel falls with every washing that pays, and washing the same gravel the
+   same way again never pays more than it did before.
 4. Sampling never moves the gold that I leave behind.
 5. All work costs provisions, I can't spend what I don't have, and a refused order costs nothing.
 6. The clues are honest: rough gold means that a vein is near, and following it pays.
@@ -31,7 +22,10 @@
   no autumn. The way home is free, and nothing is saved.
 - A step, a pan or a stake takes half a day, and a trough takes three days.
 - Work that needs more meals than are left is refused whole, and not done in part.
+- A pan takes its gold out of the ground, and the player keeps it.
+- Repeated washings can tie, and a better tool can get more than a worse one did before it.
 - Stakes and troughs can't be moved.
+- The river's number is printed at the start.
 - The shape of the river and each site's ground are known from the start.
 - There are three or four veins, each on its own stream, at least four steps from the mouth.
 - At a fork, `up` keeps to the same stream. A site's label alone means `go` there.
@@ -40,6 +34,7 @@
   `claim`, `stake claim`, `build trough`, `notebook` and `?` are understood too.
 - A pan looks rough if half of its weight is coarse and a vein is at most two steps upstream.
   Otherwise it's fine if a quarter of its weight is specks, or else worn.
+- A vein needn't pan rough, since gold from further up can swamp its own.
 - The map marks a site rough if any pan there was. Otherwise it takes the site's pans together, and
   calls them fine if a quarter of their weight is specks, or else worn.
 - A plain `pan` tries the patch that has been panned least.
@@ -47,5 +42,5 @@
   latest from each patch.
 - A pan is always shown in milligrams. Other weights from a gram up are shown rounded down to a
   tenth. The maps round up, so that a trace of gold never looks like none.
-- Autumn measures the pouch against a summer with troughs at the two richest sites. That isn't always
-  the best plan, so more than 100% is possible.
+- Autumn measures the pouch against a summer with troughs at the two richest sites. A good player can
+  beat that simple plan, and get more than 100%.

@@ -24,10 +24,12 @@ Type one order on each line. The map needs a terminal with UTF-8 and 80 columns.
 | `look`, `help` | Describes the site, or the orders | |
 | `home` | Ends the summer | |
 
-A rough pan means that a vein is within two steps. Slow bends can be rich far from any vein, and
-rapids hold the least. A blank pan proves nothing, least of all in rapids: a lean patch can show no
-color even at a vein. This is part of a notebook's map, with the milligrams in an average pan. A site
-is marked rough if any pan there was, and otherwise worn or fine, by its pans taken together:
+A rough pan proves that a vein is within two steps, but its absence proves nothing: even a vein
+needn't pan rough. Slow bends can be rich far from any vein, and rapids hold the least. A blank pan
+proves nothing either, least of all in rapids: a lean patch can show no color even at a vein.
+
+This is part of a notebook's map, with the milligrams in an average pan. A site is marked rough if any
+pan there was, and otherwise worn or fine, by its pans taken together:
 
     ── A1 ───~A2~─┴─(A3)─┬─(A4)─┴─ A5 ─┬─~A6~─┴─ A7 ───[A8]───[A9] Antler
              28f         │ 732w        │ 336r

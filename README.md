@@ -68,6 +68,17 @@ The work:
 Those proofs are about the work itself, and what's recorded of it. That a line starts the work that
 it asks for, and that the record is put into the right words, are only tested.
 
+The notebook:
+
+- `map` and `notes` are drawn from your whole record, and opening them changes nothing.
+- The reading that the map gives a site ends in `r` exactly when a pan there has looked rough. No work
+  drops or changes a recorded pan, so that lasts all summer.
+- It ends in `w` or `f` only if a pan there had that look. That relies on each pan's look fitting its
+  grains, which is checked as the pan is recorded.
+
+The reading's number, the choice between worn and fine where there were both, and drawing each reading
+under its own site are only tested.
+
 The secret:
 
 - You start in the same place, with the same supplies and an empty notebook, wherever the gold is.
@@ -90,7 +101,9 @@ All of these hold whenever the code returns. Indexes and arithmetic are checked 
 - The shape of the river, and where its veins may lie.
 - That sampling for a while beats both digging blind and sampling all summer, for simple players on
   60 rivers.
-- Reading orders, and that mistakes, the notebook and looking around are free.
+- Reading orders, and that mistakes and looking around are free. Every spelling of an order is tried
+  at each turn of generated summers, and has to do just what that order does.
 - All that's printed. Over whole summers on generated rivers, each pan's grains, each dig's days and
   total, and the pouch are compared with what left the gravel. Autumn's map, ledger and reckoning are
-  compared with the veins and the gravel. The notebook and the other text are tested on examples.
+  compared with the veins and the gravel. The map and the notes are compared with what the player has
+  done and been told. The other text is tested on examples.

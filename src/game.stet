@@ -21,14 +21,6 @@ pub fn Game.answer(edit self, line: Str) -> Text {
 }
 
 fn Game.obey(edit self, order: Order) -> Text {
-  // The notebook is drawn from all of the player's own work, and opening it changes nothing.
-  claim if order is :map {
-    result.starts_with(notebook.map(@summer.field.river, @summer.you))
-  }
-
-  claim if order is :notes { result == notebook.notes(@summer.field.river, @summer.you) }
-  claim if order is :map | :notes { self == old self }
-
   match action_for(order, @summer.field.river, @summer.you) {
     :say(text) => text
     :work(work) => @work(work)
@@ -95,4 +87,16 @@ fn with_status(text: Str, river: River, you: Prospector) -> Text {
 
 pub fn Game.ending(self) -> Text {
   "{autumn.report(Summer(@seed), @summer)}\n\nTo try this river again, run with --seed {@seed}"
+}
+
+// Proves that the notebook is drawn from all of the player's own work, and that opening it changes
+// nothing. Nothing calls it. The same claims on `obey` would make the secrecy proof much slower.
+pub fn notebook_shows_own_work(edit game: Game) -> ProofOnly<Bool> {
+  claim result
+  claim game == old game
+
+  map = notebook.map(game.summer.field.river, game.summer.you)
+  notes = notebook.notes(game.summer.field.river, game.summer.you)
+  shows_both = game.obey(:map).starts_with(map) and game.obey(:notes) == notes
+  proof_only(shows_both)
 }

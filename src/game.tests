@@ -36,6 +36,14 @@ test "a dig that's too long says how much food is left" {
     == "Too few meals. You have food for 149 steps or pans, or 49 days of heavy work."
 }
 
+test "a long dig's weights are never split from their units" {
+  expect last_answer(["a4", "stake", "dig 45"]).lines().all(line => not starts_with_unit(line))
+}
+
+fn starts_with_unit(line: Str) -> Bool {
+  line.words().first() is some("g" | "g," | "g." | "mg" | "mg," | "mg.")
+}
+
 test "any orders can be played through to autumn, in lines that fit a terminal" (
   seed: u32,
   given: List<Order>,
@@ -129,6 +137,7 @@ test "all summer, the player is told just what left the gravel" (seed: u32, whim
     before = game.summer
     line = likely_line(spring.field.river, edit rng)
     answer = game.answer(line)
+    expect not answer.lines().any(starts_with_unit)
     after = game.summer
     if after == before { continue }
 
@@ -151,6 +160,7 @@ test "all summer, the player is told just what left the gravel" (seed: u32, whim
   }
 
   expect game.ending().starts_with(autumn.report(spring, game.summer))
+  expect not game.ending().lines().any(starts_with_unit)
 }
 
 test "the status line counts the days, and what's left on the mule" {

@@ -8,8 +8,20 @@ import ./summer {
   packed_troughs,
 }
 
+const punctuation = ascii_set(".,")
+
+// Holds a weight's number and its unit together while a paragraph is wrapped. It's never printed.
+const no_break_space = "\u{a0}"
+
 pub fn paragraph(text: Str) -> Text {
-  wrapping.at_spaces(text, 78.0, words => F64(words.char_count())).join("\n")
+  var tied = ""
+  for word in text.words() {
+    is_unit = word.trim_chars(punctuation) is "g" | "mg"
+    tied.add("{if is_unit { no_break_space } else { " " }}{word}")
+  }
+
+  rows = wrapping.at_spaces(tied, 78.0, words => F64(words.char_count()))
+  rows.join("\n").replace(no_break_space, " ")
 }
 
 // Milligrams, or from one gram up, grams rounded down to a tenth.
@@ -162,4 +174,16 @@ test weight {
   999       => "999 mg"
   1000      => "1.0 g"
   1_234_599 => "1,234.5 g"
+}
+
+test "a weight that doesn't fit goes to the next line whole" {
+  mass = each("9.3 g", "9.3 g,", "918 mg.", "1,234.5 g.")
+  filler = "x".repeat(77 - mass.size)
+  expect paragraph("{filler} {mass}") == "{filler} {mass}"
+  expect paragraph("{filler}x {mass}") == "{filler}x\n{mass}"
+}
+
+test "a word that only starts like a unit can start a line" {
+  filler = "x".repeat(75)
+  expect paragraph("{filler} 12 grains") == "{filler} 12\ngrains"
 }

@@ -1,11 +1,13 @@
 // The reveal: the whole river, beside what the player took home.
 import unicode
 import ./chart { Marks }
+import ./deposit { Deposit }
 import ./goldfield { Goldfield }
 import ./narration { paragraph, weight }
 import ./notebook
 import ./river { SiteId }
 import ./summer { Summer }
+import ./vein { Vein }
 
 const richest_listed = 6
 
@@ -27,49 +29,65 @@ fn whole_river(ended: Summer) -> Text {
     grams = field.deposits[site].placed.mg().ceil_div(1000)
     amount = if grams == 0 { "" } else { "{grams}g" }
     Marks {
-      pin: if field.veins.any(vein => vein.site == site) { '*' } else { none },
+      pin: if field.rock_at(site) == :barren { none } else { '*' },
       caption: "{notebook.claim_mark(ended.you, site)}{amount}",
     }
   })
 
-  "{drawing}\n\n{chart.legend}\n* vein   + claim   # trough   40g: the gold that lay there in spring"
+  "{drawing}\n\n{chart.legend}\n* vein   + claim   # trough   40g: the gold in its gravel in spring"
 }
 
 fn veins(field: Goldfield) -> Text {
-  labels = field.veins.map(vein => field.river.label(vein.site))
-  "The mother lode was at {labels[0]}. Lesser veins: {labels[1..].sorted().join(", ")}."
+  labels = mother_lode_first(field).map(vein => field.river.label(vein.site))
+  "The mother lode was at {labels[0]}. Lesser veins: {labels[1..].join(", ")}."
+}
+
+// The lesser veins follow by label.
+fn mother_lode_first(field: Goldfield) -> List<Vein> {
+  var listed = field.veins
+  listed[1..].sort_by(vein => field.river.label(vein.site))
+  listed
 }
 
 fn richest_first(field: Goldfield) -> List<SiteId> {
   field.river.ids().sorted_by(site => -field.deposits[site].placed.mg())
 }
 
-// The richest sites and the player's claims get a row each.
+// The veins get a row each, and then so does the gravel at the richest sites and the player's
+// claims.
 fn ledger(ended: Summer) -> Text {
   field = ended.field
   var rows: List<List<Text>> = [["Site", "In spring", "You took", "Still there"]]
-  var others = List<SiteId>()
+  for vein in mother_lode_first(field) {
+    title = row_title(ended, vein.site, field.rock_at(vein.site).title)
+    rows.push(ledger_row(title, [vein], []))
+  }
+
+  var others = List<Deposit>()
   for rank, id in richest_first(field) {
     if rank < richest_listed or ended.you.claims.has(id) {
-      site = field.river.sites[id]
-      title = "{site.label()}{notebook.claim_mark(ended.you, id)} {site.ground.title}"
-      rows.push(ledger_row(title, field, [id]))
+      title = row_title(ended, id, field.river.sites[id].ground.title)
+      rows.push(ledger_row(title, [], [field.deposits[id]]))
     } else {
-      others.push(id)
+      others.push(field.deposits[id])
     }
   }
 
-  rows.push(ledger_row("Everywhere else", field, others))
-  rows.push(ledger_row("The whole river", field, field.river.ids()))
+  rows.push(ledger_row("Everywhere else", [], others))
+  rows.push(ledger_row("The whole river", field.veins, field.deposits))
   unicode.format_table(rows, [:left, :right, :right, :right]).trim_end()
 }
 
-fn ledger_row(title: Str, field: Goldfield, sites: [SiteId]) -> List<Text> {
+fn row_title(ended: Summer, site: SiteId, kind: Str) -> Text {
+  "{ended.field.river.label(site)}{notebook.claim_mark(ended.you, site)} {kind}"
+}
+
+fn ledger_row(title: Str, ore: [Vein], gravel: [Deposit]) -> List<Text> {
   [
     title,
-    weight(sites.sum(site => field.deposits[site].placed.mg())),
-    weight(sites.sum(site => field.deposits[site].recovered.mg())),
-    weight(sites.sum(site => field.deposits[site].left().mg())),
+    weight(ore.sum(vein => vein.store.mg()) + gravel.sum(deposit => deposit.placed.mg())),
+    weight(ore.sum(vein => vein.recovered.mg()) + gravel.sum(deposit => deposit.recovered.mg())),
+    weight(ore.sum(vein => vein.left.mg()) + gravel.sum(deposit => deposit.left().mg())),
   ]
 }
 

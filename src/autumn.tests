@@ -19,7 +19,7 @@ test "the ledger lists even a poor claim, and its total is the pouch" (seed: u32
   summer.perform(:dig(5))
 
   table_text = ledger(summer)
-  rows = table_text.lines()
+  rows = table_text.lines()[summer.field.veins.size..]
   expect rows[1].starts_with("{summer.field.river.label(ranked[0])}#")
   expect rows[7].starts_with("{summer.field.river.label(poorest)}#")
   total = rows[9].words().list()
@@ -81,15 +81,31 @@ test "the vein that sheds the most is named as the mother lode, and the rest aft
     .has("The mother lode was at {labels[0]}. Lesser veins: {labels[1..].sorted().join(", ")}.")
 }
 
-fn expect_row(row: Str, title: Str, sites: [SiteId], spring: Summer, ended: Summer) {
-  had = sites.sum(site => in_gravel(spring, site))
-  left = sites.sum(site => in_gravel(ended, site))
+fn in_vein(summer: Summer, site: SiteId) -> Int {
+  summer.field.veins.sum(vein => if vein.site == site { vein.left.mg() } else { 0 })
+}
+
+// What some sites' gravel and some sites' veins hold.
+fn held(summer: Summer, gravel: [SiteId], ore: [SiteId]) -> Int {
+  gravel.sum(site => in_gravel(summer, site)) + ore.sum(site => in_vein(summer, site))
+}
+
+fn expect_row(
+  row: Str,
+  title: Str,
+  gravel: [SiteId],
+  ore: [SiteId],
+  spring: Summer,
+  ended: Summer,
+) {
+  had = held(spring, gravel, ore)
+  left = held(ended, gravel, ore)
   expect row.starts_with(title)
   expect row.words().list().last_items(6).join(" ")
     == "{weight(had)} {weight(had - left)} {weight(left)}"
 }
 
-test "each row of the ledger has what its gravel held in spring, lost and still holds" (seed: u32) {
+test "each row of the ledger has what its vein or gravel held, lost and still holds" (seed: u32) {
   spring = Summer(seed)
   ended = after_a_season(spring)
   river = spring.field.river
@@ -99,16 +115,25 @@ test "each row of the ledger has what its gravel held in spring, lost and still 
   page = report(spring, ended)
   table_text = page.split_text("\n\n").first_where(block => block.starts_with("Site"))
     else panic("there's a ledger")
-  rows = table_text.lines()
+  lines = table_text.lines()
+  expect lines[0].words().list().join(" ") == "Site In spring You took Still there"
+
+  lodes = spring.field.veins.sorted_by(vein => -vein.shed.mg()).map(vein => vein.site)
+  for at, site in lodes[..1] + lodes[1..].sorted_by(site => river.label(site)) {
+    kind = if at == 0 { "mother lode" } else { "lesser vein" }
+    title = "{river.label(site)}{notebook.claim_mark(ended.you, site)} {kind}"
+    expect_row(lines[at + 1], title, [], [site], spring, ended)
+  }
+
+  rows = lines[lodes.size..]
   expect rows.size == listed.size + 3
-  expect rows[0].words().list().join(" ") == "Site In spring You took Still there"
   for at, site in listed {
-    expect_row(rows[at + 1], river.label(site), [site], spring, ended)
+    expect_row(rows[at + 1], river.label(site), [site], [], spring, ended)
   }
 
   others = ranked.filter(site => not listed.has(site))
-  expect_row(rows[listed.size + 1], "Everywhere else", others, spring, ended)
-  expect_row(rows[listed.size + 2], "The whole river", ranked, spring, ended)
+  expect_row(rows[listed.size + 1], "Everywhere else", others, [], spring, ended)
+  expect_row(rows[listed.size + 2], "The whole river", ranked, lodes, spring, ended)
 }
 
 test "the player takes home what left the gravel, and is measured against hindsight" (seed: u32) {

@@ -4,6 +4,7 @@ import ./deposit { Deposit, Washing, reworking_never_pays_more }
 import ./floods { Bed, Strength, Trail }
 import ./gold { Gold, Texture, total_weight }
 import ./river { River, SiteId }
+import ./vein { Vein }
 
 // Veins are in the hills, at least this many steps from the mouth.
 const hill_distance = 4
@@ -11,11 +12,22 @@ const hill_distance = 4
 // The river has knocked the quartz off any grain that it has carried more steps than this.
 const quartz_steps = 2
 
-// `shed` is what each flood wears from it.
-pub data Vein { site: SiteId, shed: Gold }
+// What lies in the hillside at a site.
+pub table Rock | title: Str {
+  barren       | "barren rock"
+  lesser_vein  | "lesser vein"
+  mother_lode  | "mother lode"
+}
 
 pub spec fn is_at_or_below_vein(river: River, veins: [Vein], site: Int) -> Bool {
   any vein in veins { river.flows(vein.site, site) }
+}
+
+// Whether no site has two veins.
+spec fn are_apart(veins: [Vein]) -> Bool {
+  every at, vein in veins {
+    every earlier in veins[..at] { earlier.site != vein.site }
+  }
 }
 
 pub type Goldfield {
@@ -24,6 +36,7 @@ pub type Goldfield {
   pub readonly deposits: List<Deposit>,  // One for each site.
 }
   claim @deposits.size == @river.sites.size
+  claim are_apart(@veins)
 
   // Gold lies only at a vein or downstream from one.
   claim every site, deposit in @deposits {
@@ -32,6 +45,7 @@ pub type Goldfield {
 
 pub fn Goldfield.new(seed: u32) -> Goldfield {
   claim every deposit in result.deposits { deposit.recovered == Gold {} }
+  claim every vein in result.veins { vein.recovered == Gold {} }
 
   var rng = random.new(seed)
   river = River.generate(edit rng)
@@ -48,13 +62,16 @@ pub fn Goldfield.new(seed: u32) -> Goldfield {
 
 // One mother lode and two or three lesser veins, each on a stream of its own.
 fn hide_veins(river: River, edit rng: Rng) -> List<Vein> {
+  claim are_apart(result)
+  claim every vein in result { vein.recovered == Gold {} }
+
   var hills = river.ids().filter(site => river.sites[site].distance >= hill_distance)
   var veins = List<Vein>()
   for _ in 0..rng.between(3, 4) {
     site = rng.choice(hills) else panic("more than four streams reach the hills")
     hills.retain(other => river.sites[other].stream != river.sites[site].stream)
     grains = if veins.is_empty() { rng.between(50, 70) } else { rng.between(15, 35) }
-    veins.push(Vein { site, shed: Gold { coarse: grains, flakes: grains, specks: 2 * grains } })
+    veins.push(Vein(site, Gold { coarse: grains, flakes: grains, specks: 2 * grains }))
   }
 
   veins
@@ -90,6 +107,21 @@ fn settle(river: River, veins: [Vein], beds: [Bed], history: [Strength]) -> Trai
 
 spec fn weight_shed(veins: [Vein], flood_count: Int) -> Int {
   veins.sum(vein => vein.shed.weight() * flood_count)
+}
+
+pub spec fn Goldfield.has_rock(self, site: Int, rock: Rock) -> Bool {
+  (rock != :barren) == (any vein in @veins { vein.site == site })
+    and (rock == :mother_lode) == (@veins.first() is some(lode) and lode.site == site)
+}
+
+pub fn Goldfield.rock_at(self, site: SiteId) -> Rock {
+  claim @has_rock(site, result)
+
+  match @veins.find_where(vein => vein.site == site) {
+    none => :barren
+    some(0) => :mother_lode
+    some(_) => :lesser_vein
+  }
 }
 
 pub spec fn Goldfield.is_near_vein(self, site: Int) -> Bool {

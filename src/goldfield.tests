@@ -53,6 +53,12 @@ test "each vein is in the hills on its own stream, and the mother lode sheds the
   expect field.veins[1..].all(vein => vein.shed.mg() < field.veins[0].shed.mg())
 }
 
+test "each vein holds the weight of a hundred floods' shedding, in coarse grains" (seed: u32) {
+  for vein in Goldfield(seed).veins {
+    expect vein.left.mg() == 100 * vein.shed.mg() and vein.left == Gold { coarse: vein.left.coarse }
+  }
+}
+
 test "a first pan is never half coarse more than two steps below a vein" (seed: u32) {
   field = Goldfield(seed)
   for site, deposit in field.deposits {

@@ -34,12 +34,12 @@ test "hindsight spends the summer's food, and playing that way earns the best ve
   expect page.contains("100%") and page.ends_with("name it after you.")
 }
 
-// A trough at the mother lode, a claim that's dug by hand just below it, and pans down to the
-// mouth.
+// A trench and a trough at the mother lode, a claim that's dug by hand just below it, and pans down
+// to the mouth.
 fn after_a_season(spring: Summer) -> Summer {
   course = spring.field.river.course(spring.field.veins[0].site)
   var summer = set_up_at(spring, course[0])
-  for work in [Work.dig(6), :walk(course[1]), :stake, :dig(4)] { summer.perform(work) }
+  for work in [Work.trench, :dig(6), :walk(course[1]), :stake, :dig(4)] { summer.perform(work) }
   for site in course[2..] {
     summer.perform(:walk(site))
     summer.perform(:pan(:middle))
@@ -136,7 +136,7 @@ test "each row of the ledger has what its vein or gravel held, lost and still ho
   expect_row(rows[listed.size + 2], "The whole river", ranked, lodes, spring, ended)
 }
 
-test "the player takes home what left the gravel, and is measured against hindsight" (seed: u32) {
+test "the player takes home what left the river, and is measured against hindsight" (seed: u32) {
   spring = Summer(seed)
   ended = after_a_season(spring)
   knowing = hindsight(spring)
@@ -144,7 +144,7 @@ test "the player takes home what left the gravel, and is measured against hindsi
   ranked = river.ids().sorted_by(site => -in_gravel(spring, site))
   expect knowing.you.troughs.sorted() == ranked[..2].sorted()
 
-  took = ranked.sum(site => in_gravel(spring, site) - in_gravel(ended, site))
+  took = held(spring, ranked, ranked) - held(ended, ranked, ranked)
   best = ranked.sum(site => in_gravel(spring, site) - in_gravel(knowing, site))
   labels = knowing.you.troughs.map(site => river.label(site))
   page = report(spring, ended).replace("\n", " ")

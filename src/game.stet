@@ -51,6 +51,7 @@ fn action_for(order: Order, river: River, you: Prospector) -> Action {
     :stake => :work(:stake)
     :build => :work(:build)
     :dig(days) => :work(:dig(days))
+    :trench => :work(:trench)
     :look => :say(look_around(river, you))
     :map => :say(with_status(notebook.map(river, you), river, you))
     :notes => :say(notebook.notes(river, you))

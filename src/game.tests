@@ -78,12 +78,13 @@ test "worked-out gravel doesn't look rough far from a vein" {
 
 // Generated orders seldom stake before they dig, or last a summer. These mostly do both.
 fn likely_line(river: River, edit rng: Rng) -> Text {
-  match rng.below(10) {
+  match rng.below(11) {
     0 => river.label(rng.below(river.sites.size))
     1 => ["up", "down"][rng.below(2)]
     2 => "stake"
     3 => "build"
     4 | 5 => "dig {rng.between(1, 8)}"
+    6 => "trench"
     else => "pan {Patch.all[rng.below(3)].name}"
   }
 }
@@ -128,9 +129,27 @@ fn check_dig(answer: Str, days: Int, before: Summer, after: Summer) {
   expect told.contains("nothing to be had") == (daily[days - 1] == "0 mg")
 }
 
-fn left_mg(summer: Summer) -> Int { summer.field.deposits.sum(deposit => deposit.left().mg()) }
+fn check_trench(answer: Str, before: Summer, after: Summer) {
+  expect after.field.deposits == before.field.deposits
+  gone = left_mg(before) - left_mg(after)
+  expect answer.contains("Barren rock") == (gone == 0)
+  expect answer.contains("You pick {weight(gone)} out of the quartz.") == (gone > 0)
+  for at, vein in before.field.veins {
+    taken = vein.left.minus(after.field.veins[at].left)
+    expect taken
+      == Gold { coarse: if vein.site == before.you.site { vein.left.coarse / 100 } else { 0 } }
+  }
+}
 
-test "all summer, the player is told just what left the gravel" (seed: u32, whim: u32) {
+fn left_mg(summer: Summer) -> Int {
+  summer.field.deposits.sum(deposit => deposit.left().mg())
+    + summer.field.veins.sum(vein => vein.left.mg())
+}
+
+test "all summer, the player is told just what left the gravel and the veins" (
+  seed: u32,
+  whim: u32,
+) {
   var game = Game(seed), rng = random.new(whim)
   spring = game.summer
   while not game.is_over() {
@@ -151,6 +170,7 @@ test "all summer, the player is told just what left the gravel" (seed: u32, whim
       }
       ["dig", days] =>
         check_dig(answer, days.to_int() else panic("the line has days"), before, after)
+      ["trench"] => check_trench(answer, before, after)
       else => {}
     }
 
@@ -182,8 +202,48 @@ test "each refusal gives its own reason" {
     ("dig", "You can only dig or build on a claim that you've staked."),
     ("stake build build", "You already have a trough here."),
     ("stake build up stake build up stake build", "You have no nails left for another trough."),
+    ("trench trench", "You've already cut a trench here."),
   )
   expect last_answer(lines.words().list()) == reason
+}
+
+test "a trench tells what it found, and so does arriving or looking there later" {
+  (site, found, recalled) = each(
+    ("f3", ". Barren rock: there's no vein at F3.", "found barren rock"),
+    (
+      "g2",
+      ", and strike a lesser vein!\nYou pick 2.0 g out of the quartz.",
+      "struck a lesser vein",
+    ),
+    (
+      "f4",
+      ", and strike the mother lode!\nYou pick 4.0 g out of the quartz.",
+      "struck the mother lode",
+    ),
+  )
+  expect last_answer([site, "trench"]).starts_with("You cut a trench across the hillside{found}\n[")
+  expect not last_answer([site, "trench", "down"]).contains("trench")
+  for answer in [
+    last_answer([site, "trench", "look"]),
+    last_answer([site, "trench", "down", site]),
+  ] {
+    expect answer.replace("\n", " ").contains(". Your trench {recalled}.   Up:")
+  }
+}
+
+test "a trench strikes a vein exactly where autumn shows one, and of the same kind" (seed: u32) {
+  spring = Game(seed)
+  page = spring.ending()
+  lines = page.lines().map(line => line.char_list())
+  for site in spring.summer.field.river.sites {
+    var game = copy spring
+    _ = game.answer(site.label())
+    answer = game.answer("trench")
+    expect answer.contains("Barren rock") == (marks_at(site.label(), lines).pin is none)
+    for kind in ["mother lode", "lesser vein"] {
+      expect answer.contains("{kind}!") == page.contains("\n{site.label()}  {kind} ")
+    }
+  }
 }
 
 test "the help doesn't write off rapids, which can be among a river's richest sites" {
@@ -343,6 +403,7 @@ fn spellings(river: River, site: SiteId) -> List<(Order, Text)> {
     (:stake, "stake, claim, stake claim"),
     (:build, "build, build trough"),
     (:dig(1), "dig 1, dig"),
+    (:trench, "trench"),
     (:look, "look, l"),
     (:map, "map, m"),
     (:notes, "notes, n, notebook"),

@@ -4,7 +4,7 @@ import ./deposit { Deposit, Washing, reworking_never_pays_more }
 import ./floods { Bed, Strength, Trail }
 import ./gold { Gold, Texture, total_weight }
 import ./river { River, SiteId }
-import ./vein { Vein }
+import ./vein { Quarrying, Vein }
 
 // Veins are in the hills, at least this many steps from the mouth.
 const hill_distance = 4
@@ -149,13 +149,14 @@ fn Goldfield.has_quartz(self, site: SiteId) -> Bool {
 }
 
 pub spec fn Goldfield.recovered_weight(self) -> Int {
-  @deposits.sum(deposit => deposit.recovered.weight())
+  @deposits.sum(deposit => deposit.recovered.weight()) + @veins.sum(vein => vein.recovered.weight())
 }
 
 // Whether this is the `earlier` field, with no grain added or moved. Some may have been recovered.
 pub spec fn Goldfield.is_within(self, earlier: Goldfield) -> Bool {
   @river == earlier.river
-    and @veins == earlier.veins
+    and @veins.size == earlier.veins.size
+    and (every at, vein in @veins { vein.is_within(earlier.veins[at]) })
     and @deposits.size == earlier.deposits.size
     and every site, deposit in @deposits {
       deposit.placed == earlier.deposits[site].placed and deposit.is_within(earlier.deposits[site])
@@ -171,6 +172,7 @@ pub spec fn Goldfield.is_washed(
   times: Int,
 ) -> Bool {
   @is_within(earlier)
+    and @veins == earlier.veins
     and 0 <= site < @deposits.size
     and @deposits[site].is_washed(earlier.deposits[site], washing, times)
     and every other, deposit in @deposits { other == site or deposit == earlier.deposits[other] }
@@ -196,4 +198,41 @@ pub fn Goldfield.wash(edit self, site: SiteId, washing: Washing) -> Gold {
   claim @deposits[site].recovered.splits_into(old @deposits[site].recovered, result)
 
   @deposits[site].wash(washing)
+}
+
+// Whether all that has happened since `earlier` is `times` of the same quarrying, at one site.
+pub spec fn Goldfield.is_quarried(
+  self,
+  earlier: Goldfield,
+  site: Int,
+  quarrying: Quarrying,
+  times: Int,
+) -> Bool {
+  @is_within(earlier) and @deposits == earlier.deposits and every at, vein in @veins {
+    had = earlier.veins[at]
+    if vein.site == site { vein.is_quarried(had, quarrying, times) } else { vein == had }
+  }
+}
+
+// Whether `gold` is what a quarrying takes out of the hillside at a site, after `done` of the same.
+pub spec fn Goldfield.rock_pays(
+  self,
+  site: Int,
+  quarrying: Quarrying,
+  done: Int,
+  gold: Gold,
+) -> Bool {
+  (if @has_rock(site, :barren) { gold == Gold {} }) and every vein in @veins {
+    if vein.site == site { gold.weight() == vein.pay(quarrying, done) }
+  }
+}
+
+// Barren rock yields nothing.
+pub fn Goldfield.quarry(edit self, site: SiteId, quarrying: Quarrying) -> Gold {
+  claim @is_quarried(old self, site, quarrying, 1)
+  claim (old self).rock_pays(site, quarrying, 0, result)
+  claim @recovered_weight() == (old self).recovered_weight() + result.weight()
+
+  at = @veins.find_where(vein => vein.site == site) else return Gold {}
+  @veins[at].quarry(quarrying)
 }

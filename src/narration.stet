@@ -2,10 +2,11 @@
 // never the goldfield, so it can't give a secret away.
 import unicode/wrapping
 import ./gold { Gold, Texture }
+import ./goldfield { Rock }
 import ./river { Ground, River, SiteId }
 import ./summer {
-  Prospector, Refusal, Sample, Work, build_days, heavy_day_meals, packed_meals, packed_stakes,
-  packed_troughs,
+  Prospector, Refusal, Sample, Trench, Work, build_days, heavy_day_meals, packed_meals,
+  packed_stakes, packed_troughs, trench_days,
 }
 
 const punctuation = ascii_set(".,")
@@ -44,6 +45,7 @@ pub fn help() -> Text {
   """
     go B2, up, down  walk the banks                      1 meal a step
     pan              sample the gravel                   1 meal
+    trench           search this hillside for a vein     {trench_days * heavy_day_meals} meals
     stake            claim this site, so you may dig it  1 meal
     build            build a trough on your claim        {build_days * heavy_day_meals} meals
     dig, dig 5       work your claim for some days       {heavy_day_meals} meals a day
@@ -79,6 +81,12 @@ table scenery(ground: Ground) -> Str {
   :bend   => "The current slows around a wide bend, and drops what it carries."
 }
 
+table recollection(rock: Rock) -> Str {
+  :barren      => "Your trench found barren rock."
+  :lesser_vein => "Your trench struck a lesser vein."
+  :mother_lode => "Your trench struck the mother lode."
+}
+
 pub fn site_name(river: River, id: SiteId) -> Text {
   "{river.label(id)} ({river.sites[id].ground.title})"
 }
@@ -88,6 +96,7 @@ pub fn surroundings(river: River, you: Prospector) -> Text {
   var scene = "{site.label()}, on the {site.stream.title}. {scenery(site.ground)}"
   if you.claims.has(you.site) { scene.add(" This is your claim.") }
   if you.troughs.has(you.site) { scene.add(" Your trough stands ready.") }
+  if you.trench_at(you.site) is some(trench) { scene.add(" {recollection(trench.rock)}") }
 
   upstream = match river.above(you.site).map(id => site_name(river, id)) {
     [] => "only a spring"
@@ -107,6 +116,7 @@ pub fn outcome(river: River, you: Prospector, work: Work) -> Text {
       "You drive a stake and carve your name on it. {river.label(you.site)} is yours to dig."
     :build => "After {build_days} days of sawing and hammering, water runs down your trough."
     :dig(days) => dug(you, days)
+    :trench => trenched(river, you.trenches.last() else panic("a trench is recorded"))
   }
 }
 
@@ -153,6 +163,17 @@ fn dug(you: Prospector, days: Size) -> Text {
   paragraph(text)
 }
 
+fn trenched(river: River, trench: Trench) -> Text {
+  start = "You cut a trench across the hillside"
+  vein = match trench.rock {
+    :barren => return "{start}. Barren rock: there's no vein at {river.label(trench.site)}."
+    :lesser_vein => "a lesser vein"
+    :mother_lode => "the mother lode"
+  }
+
+  "{start}, and strike {vein}!\nYou pick {weight(trench.gold.mg())} out of the quartz."
+}
+
 pub fn refusal(reason: Refusal, you: Prospector) -> Text {
   match reason {
     :already_here => "You're already there."
@@ -161,6 +182,7 @@ pub fn refusal(reason: Refusal, you: Prospector) -> Text {
     :not_staked => "You can only dig or build on a claim that you've staked."
     :already_built => "You already have a trough here."
     :out_of_nails => "You have no nails left for another trough."
+    :already_trenched => "You've already cut a trench here."
     :too_few_meals => {
       light = you.meals.with_noun("step or pan", "steps or pans")
       heavy = you.heavy_days_left().with_noun("day", "days")

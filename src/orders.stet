@@ -11,6 +11,7 @@ pub type Order =
   | stake
   | build
   | dig(Days)
+  | trench
   | look
   | map
   | notes
@@ -38,6 +39,7 @@ pub fn read(line: Str, river: River) -> Order {
     ["build"] | ["build", "trough"] => :build
     ["dig"] => :dig(1)
     ["dig", number] => :dig(read_days(number) else fail Mistake.bad_days)
+    ["trench"] => :trench
     ["look" | "l"] => :look
     ["map" | "m"] => :map
     ["notes" | "notebook" | "n"] => :notes

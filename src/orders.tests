@@ -17,6 +17,7 @@ test order {
   "build"       => :build
   "dig"         => :dig(1)
   "dig 12"      => :dig(12)
+  "Trench"      => :trench
   "go home"     => :home
 }
 

@@ -1,4 +1,4 @@
-// The proof that no answer gives away gold that the player hasn't washed. Nothing calls it.
+// The proof that no answer gives away gold that the player's work hasn't found. Nothing calls it.
 part of game
 
 // Whether two games agree on the lie of the land and all that the player has and knows. Their
@@ -14,9 +14,12 @@ spec fn Game.has_worked_like(self, other: Game) -> Bool {
   you = @summer.you
   they = other.summer.you
   @has_gone_home == other.has_gone_home
-    and you == Prospector { ..they, samples: you.samples, diggings: you.diggings }
+    and you
+      == Prospector { ..they, samples: you.samples, diggings: you.diggings, trenches: you.trenches }
     and you.samples.size == they.samples.size
     and you.diggings.size == they.diggings.size
+    and you.trenches.size == they.trenches.size
+    and (every at, trench in you.trenches { trench.site == they.trenches[at].site })
     and (every at, sample in you.samples {
       sample.site == they.samples[at].site and sample.patch == they.samples[at].patch
     })
@@ -25,9 +28,10 @@ spec fn Game.has_worked_like(self, other: Game) -> Bool {
     }
 }
 
-spec fn Game.has_washed_like(self, other: Game) -> Bool {
+spec fn Game.has_found_like(self, other: Game) -> Bool {
   @summer.you.samples == other.summer.you.samples
     and @summer.you.diggings == other.summer.you.diggings
+    and @summer.you.trenches == other.summer.you.trenches
 }
 
 // Besides its answers, these are all that main asks of a game before autumn.
@@ -39,8 +43,8 @@ pub proof fn look_and_end_keep_secret(one: Game, other: Game) {
 }
 
 // Types any line into two games that seem alike. It does the same work in both, or is refused in
-// both. Unless that work washes different gold in them, it gets the same answer and leaves them
-// alike, so the same goes for the next line.
+// both. Unless that work finds different gold or rock in them, it gets the same answer and
+// leaves them alike, so the same goes for the next line.
 pub fn answer_keeps_secret(edit one: Game, edit other: Game, line: Str) -> ProofOnly<Bool>
     fails nothing {
   proved require one.seems_like(other)
@@ -48,9 +52,9 @@ pub fn answer_keeps_secret(edit one: Game, edit other: Game, line: Str) -> Proof
   claim result
 
   is_same_answer = one.answer(line) == other.answer(line)
-  prove if one.has_washed_like(other) { one.seems_like(other) }
+  prove if one.has_found_like(other) { one.seems_like(other) }
   proof_only(
     one.has_worked_like(other)
-      and if one.has_washed_like(other) { is_same_answer and one.seems_like(other) }
+      and if one.has_found_like(other) { is_same_answer and one.seems_like(other) }
   )
 }

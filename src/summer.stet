@@ -1,7 +1,7 @@
 // The rules of a summer: what the player may do, what it costs, and what goes in the notebook.
 import ./deposit { Patch, Washing }
 import ./gold { Gold, Texture }
-import ./goldfield { Goldfield }
+import ./goldfield { Goldfield, Rock }
 import ./river { SiteId, mouth }
 
 pub const packed_meals = 150
@@ -10,7 +10,7 @@ pub const packed_troughs = 2
 
 pub type Days = Int where it >= 1
 
-pub type Work = walk(SiteId) | pan(Patch) | stake | build | dig(Days)
+pub type Work = walk(SiteId) | pan(Patch) | stake | build | dig(Days) | trench
 
 pub type Refusal =
   | already_here
@@ -19,17 +19,21 @@ pub type Refusal =
   | not_staked
   | already_built
   | out_of_nails
+  | already_trenched
   | too_few_meals
 
 // A step along the bank, a pan or a stake takes half a day and one meal. Heavy work is hungrier.
 pub const heavy_day_meals = 3
 pub const build_days = 3
+pub const trench_days = 1
 
 pub data Sample { site: SiteId, patch: Patch, gold: Gold, texture: Texture? }
   // A pan's look fits its grains. They don't tell whether it was near enough a vein to be rough.
   where texture == gold.texture(may_be_rough: texture == :rough)
 
 pub data Digging { site: SiteId, washing: Washing, gold: Gold }  // One day's.
+
+pub data Trench { site: SiteId, rock: Rock, gold: Gold }
 
 // All that the player has and knows.
 pub data Prospector {
@@ -40,20 +44,29 @@ pub data Prospector {
   troughs: List<SiteId> = [],
   samples: List<Sample> = [],
   diggings: List<Digging> = [],
+  trenches: List<Trench> = [],
 }
 
 pub spec fn Prospector.pouch_weight(self) -> Int {
-  @samples.sum(sample => sample.gold.weight()) + @diggings.sum(digging => digging.gold.weight())
+  @samples.sum(sample => sample.gold.weight())
+    + @diggings.sum(digging => digging.gold.weight())
+    + @trenches.sum(trench => trench.gold.weight())
 }
 
 pub fn Prospector.pouch_mg(self) -> Int {
   claim result == @pouch_weight()
 
-  @samples.sum(sample => sample.gold.mg()) + @diggings.sum(digging => digging.gold.mg())
+  @samples.sum(sample => sample.gold.mg())
+    + @diggings.sum(digging => digging.gold.mg())
+    + @trenches.sum(trench => trench.gold.mg())
 }
 
 pub fn Prospector.samples_at(self, site: SiteId) -> List<Sample> {
   @samples.filter(sample => sample.site == site)
+}
+
+pub fn Prospector.trench_at(self, site: SiteId) -> Trench? {
+  @trenches.first_where(trench => trench.site == site)
 }
 
 pub fn Prospector.heavy_days_left(self) -> Int { @meals / heavy_day_meals }
@@ -65,7 +78,7 @@ pub type Summer { pub readonly field: Goldfield, pub readonly you: Prospector }
   claim @you.meals <= packed_meals
   claim @you.claims.size <= packed_stakes and @you.troughs.size <= packed_troughs
 
-  // The pouch holds exactly what has left the gravel.
+  // The pouch holds exactly what has left the gravel and the veins.
   claim @you.pouch_weight() == @field.recovered_weight()
 
   // Troughs and diggings are only ever on the player's own claims.
@@ -76,6 +89,9 @@ pub type Summer { pub readonly field: Goldfield, pub readonly you: Prospector }
   claim every sample in @you.samples {
     if sample.texture == :rough { @field.is_near_vein(sample.site) }
   }
+
+  // Each trench found what's really at its site.
+  claim every trench in @you.trenches { @field.has_rock(trench.site, trench.rock) }
 
   // The same washing of the same gravel has never paid more than it did before.
   claim every at, later in @you.samples {
@@ -119,6 +135,7 @@ fn Summer.refusal(self, work: Work) -> Refusal? {
     :build | :dig(_) if not is_staked => :not_staked
     :build if @you.troughs.has(@you.site) => :already_built
     :build if @you.troughs.size == packed_troughs => :out_of_nails
+    :trench if @you.trench_at(@you.site) is not none => :already_trenched
     else => none
   }
 }
@@ -130,6 +147,7 @@ spec fn Summer.price(self, work: Work) -> Int {
     :pan(_) | :stake => 1
     :build => 9
     :dig(days) => 3 * days
+    :trench => 3
   }
 }
 
@@ -141,6 +159,7 @@ spec fn Prospector.may(self, work: Work) -> Bool {
     :stake => not @claims.has(@site) and @claims.size < 3
     :build => @claims.has(@site) and not @troughs.has(@site) and @troughs.size < 2
     :dig(_) => @claims.has(@site)
+    :trench => every trench in @trenches { trench.site != @site }
   }
 }
 
@@ -171,6 +190,16 @@ spec fn Summer.has_dug(self, earlier: Summer, days: Int) -> Bool {
     }
 }
 
+// Whether one trench has been cut since `earlier`, and its record has what it found and took.
+spec fn Summer.has_trenched(self, earlier: Summer) -> Bool {
+  site = earlier.you.site
+  trench = @you.trenches.last() else return false
+  @you.trenches == earlier.you.trenches + [trench]
+    and trench.site == site
+    and @field.is_quarried(earlier.field, site, :trench, 1)
+    and earlier.field.rock_pays(site, :trench, 0, trench.gold)
+}
+
 pub fn Summer.perform(edit self, work: Work) {
   // Refused work costs nothing and changes nothing.
   claim if fails { self == old self }
@@ -189,7 +218,8 @@ pub fn Summer.perform(edit self, work: Work) {
   claim if succeeds {
     meals = (old self).price(work)
     @you.half_days
-      == old @you.half_days + (if work is :build | :dig(_) { meals / 3 * 2 } else { meals })
+      == old @you.half_days
+        + (if work is :walk(_) | :pan(_) | :stake { meals } else { meals / 3 * 2 })
   }
 
   // Only a walk moves the player. Stakes and troughs go where the player stands, and stay there.
@@ -209,7 +239,12 @@ pub fn Summer.perform(edit self, work: Work) {
   claim if succeeds and work is :dig(days) { @has_dug(old self, days) }
   claim if work is not :pan(_) { @you.samples == old @you.samples }
   claim if work is not :dig(_) { @you.diggings == old @you.diggings }
-  claim work is :pan(_) | :dig(_) or @field == old @field
+  claim work is :pan(_) | :dig(_) or @field.deposits == old @field.deposits
+
+  // A trench pays just what it takes from the vein at its site. No other work touches any.
+  claim if succeeds and work is :trench { @has_trenched(old self) }
+  claim if work is not :trench { @you.trenches == old @you.trenches }
+  claim work is :trench or @field.veins == old @field.veins
 
   if @refusal(work) is some(reason) { fail reason }
   match work {
@@ -234,6 +269,12 @@ pub fn Summer.perform(edit self, work: Work) {
     :dig(days) => {
       @you.spend_heavy(days)
       @dig(days)
+    }
+    :trench => {
+      @you.spend_heavy(trench_days)
+      rock = @field.rock_at(@you.site)
+      gold = @field.quarry(@you.site, :trench)
+      @you.trenches.push(Trench { site: @you.site, rock, gold })
     }
   }
 }

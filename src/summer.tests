@@ -11,6 +11,7 @@ test "each kind of work has its price, in meals and half days" {
     (:stake, 1, 1),
     (:build, 9, 6),
     (:dig(5), 15, 10),
+    (:trench, 3, 2),
   ]
   var summer = Summer(7)
   for (work, meals, half_days) in prices {
@@ -38,6 +39,8 @@ test "work is refused for the right reason" {
     :stake,
     :build,
   ]) fails :out_of_nails
+  expect after([:trench, :stake, :dig(48), :trench]) fails :already_trenched
+  expect after([:stake, :dig(49), :trench]) fails :too_few_meals
   expect after([:stake, :dig(50)]) fails :too_few_meals
   expect after([:stake, :dig(Int.max_value())]) fails :too_few_meals
   expect after([:stake, :dig(49), :walk(3)]) fails :too_few_meals
@@ -61,12 +64,16 @@ fn on_river(work: Work, summer: Summer) -> Work {
   if work is :walk(to) { :walk(to % summer.field.river.sites.size) } else { work }
 }
 
-test "whatever is done, the pouch and the gravel add up to what the floods left" (
+fn left_mg(field: Goldfield) -> Int {
+  field.deposits.sum(deposit => deposit.left().mg()) + field.veins.sum(vein => vein.left.mg())
+}
+
+test "whatever is done, the pouch, the gravel and the veins add up to what the floods left" (
   seed: u32,
   works: List<Work>,
 ) {
   var summer = Summer(seed)
-  placed_mg = summer.field.deposits.sum(deposit => deposit.left().mg())
+  placed_mg = left_mg(summer.field)
   for work in works {
     before = summer
     summer.perform(on_river(work, summer)) catch _ {
@@ -75,8 +82,7 @@ test "whatever is done, the pouch and the gravel add up to what the floods left"
     }
 
     expect summer.you.meals < before.you.meals
-    left_mg = summer.field.deposits.sum(deposit => deposit.left().mg())
-    expect summer.you.pouch_mg() + left_mg == placed_mg
+    expect summer.you.pouch_mg() + left_mg(summer.field) == placed_mg
   }
 }
 

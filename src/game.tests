@@ -299,6 +299,7 @@ test "the notebook shows the pans, claims, trough and digging of a short season"
 
     Water runs left.  (A1) slow bend   [A1] ledge   ~A1~ rapids   A1 gravel bar
     @ you   + claim   # trough   120r: 120 mg a pan, r rough, w worn, f fine
+    * a vein that you struck   x barren rock
     [Day 13 | at F3 | 120 meals | 1 stake | nails for 1 trough | pouch 84.9 g]
     """
   expect game.answer("notes") == """
@@ -310,7 +311,14 @@ test "the notebook shows the pans, claims, trough and digging of a short season"
 }
 
 // What a player would write down about one site, from the game's answers.
-data Diary { pans: List<SeenPan> = [], mark: Text = "", dug_mg: Int? = none }
+data Diary {
+  pans: List<SeenPan> = [],
+  mark: Text = "",
+  dug_mg: Int? = none,
+  found: Text? = none,  // By a trench.
+  picked: Text = "-",
+}
+
 data SeenPan { patch: Patch, mg: Int, texture: Texture? }
 
 // A dig's total is printed rounded, so `washed_mg` gives it exactly.
@@ -318,6 +326,12 @@ fn Diary.record(edit self, answer: Str, washed_mg: Int) {
   if answer.starts_with("You drive a stake") { @mark = "+" }
   if answer.contains("water runs down your trough") { @mark = "#" }
   if answer.starts_with("You dig for") { @dug_mg = (@dug_mg else 0) + washed_mg }
+  if answer.starts_with("You cut a trench") {
+    @found =
+      ["mother lode", "lesser vein"].first_where(kind => answer.contains(kind)) else "barren rock"
+    if answer.cut_text("You pick ").1 is some(rest) { @picked = rest.cut_text(" out of").0 }
+  }
+
   for patch in Patch.all {
     if not answer.starts_with("You swirl gravel from the {patch.name} ") { continue }
     texture = Texture.all.first_where(each => answer.contains(" {each.name} "))
@@ -352,6 +366,26 @@ fn Diary.row(self, site: Site) -> Text? {
   "{site.label()}{@mark} {site.ground.title} {latest.join(" ")} {dug}"
 }
 
+fn Diary.trench_row(self, site: Site) -> Text? { "{site.label()}{@mark} {try @found} {@picked}" }
+
+fn Diary.pin(self) -> Char? {
+  if (try @found) == "barren rock" { 'x' } else { '*' }
+}
+
+// The notes, with one space between their words.
+fn expected_notes(river: River, diaries: [Diary]) -> Text {
+  pans = river.ids().filter_map(id => diaries[id].row(river.sites[id]))
+  trenches = river.ids().filter_map(id => diaries[id].trench_row(river.sites[id]))
+  pan_table = "The latest pan from each patch:\nSite Ground Head Middle Tail Dug\n{pans.join("\n")}"
+  trench_table = "Your trenches:\nSite Found Picked\n{trenches.join("\n")}"
+  match (pans.size, trenches.size) {
+    (0, 0) => "Your notebook is empty. Pan some gravel first."
+    (_, 0) => pan_table
+    (0, _) => trench_table
+    else => "{pan_table}\n\n{trench_table}"
+  }
+}
+
 test "all summer, map, notes and look show just what the player has done and seen" (
   seed: u32,
   whim: u32,
@@ -363,22 +397,21 @@ test "all summer, map, notes and look show just what the player has done and see
     lines = game.answer("map").lines().map(line => line.char_list())
     for id, diary in diaries {
       marks = marks_at(river.label(id), lines)
-      expect marks.pin == if id == game.summer.you.site { '@' } else { none }
+      expect marks.pin == if id == game.summer.you.site { '@' } else { diary.pin() }
       diary.check_caption(marks.caption)
     }
 
-    rows = river.ids().filter_map(id => diaries[id].row(river.sites[id]))
-    notes = game.answer("notes")
-    if rows.is_empty() {
-      expect notes == "Your notebook is empty. Pan some gravel first."
-    } else {
-      expect notes.lines()[2..].map(row => row.words().list().join(" ")) == rows
-    }
+    notes = game.answer("notes").lines().map(row => row.words().list().join(" "))
+    expect notes.join("\n") == expected_notes(river, diaries)
 
     look = game.answer("look").replace("\n", " ")
-    mark = diaries[game.summer.you.site].mark
-    expect look.contains("This is your claim.") == (mark != "")
-    expect look.contains("Your trough stands ready.") == (mark == "#")
+    here = diaries[game.summer.you.site]
+    expect look.contains("This is your claim.") == (here.mark != "")
+    expect look.contains("Your trough stands ready.") == (here.mark == "#")
+    for kind in ["barren rock", "lesser vein", "mother lode"] {
+      expect look.contains(kind) == (here.found == kind)
+    }
+
     for line in ["look", "map"] {
       expect game.answer(line).ends_with(narration.status(river, game.summer.you))
     }

@@ -1,5 +1,5 @@
-// The field notebook: a map of the player's samples, and a list of them. Like the narration, it's
-// never given the goldfield.
+// The field notebook: a map of the player's samples and trenches, and lists of them. Like the
+// narration, it's never given the goldfield.
 import unicode
 import ./chart { Marks }
 import ./deposit { Patch }
@@ -10,12 +10,18 @@ import ./summer { Prospector, Sample }
 
 pub fn map(river: River, you: Prospector) -> Text {
   drawing = chart.draw(river, site => Marks {
-    pin: if site == you.site { '@' } else { none },
+    pin: pin(you, site),
     caption: "{claim_mark(you, site)}{reading(you, site)}",
   })
 
   key = "@ you   + claim   # trough   120r: 120 mg a pan, r rough, w worn, f fine"
-  "{drawing}\n\n{chart.legend}\n{key}"
+  "{drawing}\n\n{chart.legend}\n{key}\n* a vein that you struck   x barren rock"
+}
+
+fn pin(you: Prospector, site: SiteId) -> Char? {
+  if site == you.site { return '@' }
+  trench = try you.trench_at(site)
+  if trench.rock == :barren { 'x' } else { '*' }
 }
 
 pub fn claim_mark(you: Prospector, site: SiteId) -> Char {
@@ -59,6 +65,20 @@ fn overall_texture(samples: [Sample]) -> Texture? {
 }
 
 pub fn notes(river: River, you: Prospector) -> Text {
+  var tables = List<Text>()
+  if pan_table(river, you) is some(pans) { tables.push(pans) }
+  if trench_table(river, you) is some(trenches) { tables.push(trenches) }
+  if tables.is_empty() { return "Your notebook is empty. Pan some gravel first." }
+  tables.join("\n\n")
+}
+
+// The first row names the columns. A table with no other rows is left out.
+fn titled_table(title: Str, rows: [List<Text>]) -> Text? {
+  if rows.size == 1 { return none }
+  "{title}\n{unicode.format_table(rows, []).trim_end()}"
+}
+
+fn pan_table(river: River, you: Prospector) -> Text? {
   var rows: List<List<Text>> = [["Site", "Ground", "Head", "Middle", "Tail", "Dug"]]
   for id, site in river.sites {
     if you.samples_at(id).is_empty() and not you.claims.has(id) { continue }
@@ -68,8 +88,7 @@ pub fn notes(river: River, you: Prospector) -> Text {
     rows.push(row)
   }
 
-  if rows.size == 1 { return "Your notebook is empty. Pan some gravel first." }
-  "The latest pan from each patch:\n{unicode.format_table(rows, []).trim_end()}"
+  titled_table("The latest pan from each patch:", rows)
 }
 
 fn latest_pan(you: Prospector, site: SiteId, patch: Patch) -> Text {
@@ -82,4 +101,15 @@ fn latest_pan(you: Prospector, site: SiteId, patch: Patch) -> Text {
 fn total_dug(you: Prospector, site: SiteId) -> Text {
   days = you.diggings.filter(digging => digging.site == site)
   if days.is_empty() { "-" } else { weight(days.sum(day => day.gold.mg())) }
+}
+
+fn trench_table(river: River, you: Prospector) -> Text? {
+  var rows: List<List<Text>> = [["Site", "Found", "Picked"]]
+  for id, site in river.sites {
+    trench = you.trench_at(id) else continue
+    picked = if trench.rock == :barren { "-" } else { weight(trench.gold.mg()) }
+    rows.push(["{site.label()}{claim_mark(you, id)}", trench.rock.title, picked])
+  }
+
+  titled_table("Your trenches:", rows)
 }

@@ -1,6 +1,6 @@
 import random
 import ./reading_maps { marks_at }
-import ./summer { Digging }
+import ./summer { Digging, Trench }
 
 fn some_river() -> River {
   var rng = random.new(7)
@@ -41,6 +41,30 @@ test "the notes list each site that was worked, in the river's order" {
     A1    bedrock ledge  -             -           no color  -
     A2+   gravel bar     -             -           -         -
     A3#   slow bend      150 mg rough  10 mg worn  -         2.5 g
+    """
+}
+
+fn cut_trenches() -> List<Trench> {
+  [
+    Trench { site: 3, rock: :lesser_vein, gold: Gold { coarse: 19 } },
+    Trench { site: 0, rock: :barren, gold: Gold {} },
+    Trench { site: 1, rock: :mother_lode, gold: Gold { coarse: 81 } },
+  ]
+}
+
+test "the map marks each trench, except where the player stands" {
+  you = Prospector { site: 1, trenches: cut_trenches() }
+  expect map(some_river(), you).contains("\n─x[A1]──@ A2 ─┴─(A3)─┬*(A4)─")
+  expect map(some_river(), Prospector { ..you, site: 0 }).contains("\n─@[A1]──* A2 ─")
+}
+
+test "trenches alone fill the notes, in the river's order" {
+  expect notes(some_river(), Prospector { trenches: cut_trenches() }) == """
+    Your trenches:
+    Site  Found        Picked
+    A1    barren rock  -
+    A2    mother lode  4.0 g
+    A4    lesser vein  950 mg
     """
 }
 

@@ -52,6 +52,7 @@ fn action_for(order: Order, river: River, you: Prospector) -> Action {
     :build => :work(:build)
     :dig(days) => :work(:dig(days))
     :trench => :work(:trench)
+    :shaft => :work(:shaft)
     :look => :say(look_around(river, you))
     :map => :say(with_status(notebook.map(river, you), river, you))
     :notes => :say(notebook.notes(river, you))

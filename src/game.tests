@@ -76,15 +76,23 @@ test "worked-out gravel doesn't look rough far from a vein" {
   expect answer.contains("1 coarse grain, 4 flakes, 3 specks. In all, 96 mg.\nIt's worn")
 }
 
-// Generated orders seldom stake before they dig, or last a summer. These mostly do both.
-fn likely_line(river: River, edit rng: Rng) -> Text {
-  match rng.below(11) {
+// Generated orders seldom stake before they dig, find a vein or last a summer. These mostly do.
+fn likely_line(summer: Summer, edit rng: Rng) -> Text {
+  river = summer.field.river
+  veins = summer.field.veins
+  if veins.any(vein => vein.site == summer.you.site) and rng.below(3) > 0 {
+    return ["trench", "stake", "shaft"][rng.below(3)]
+  }
+
+  match rng.below(13) {
     0 => river.label(rng.below(river.sites.size))
     1 => ["up", "down"][rng.below(2)]
     2 => "stake"
     3 => "build"
     4 | 5 => "dig {rng.between(1, 8)}"
     6 => "trench"
+    7 => "shaft"
+    8 => river.label(veins[rng.below(veins.size)].site)
     else => "pan {Patch.all[rng.below(3)].name}"
   }
 }
@@ -154,7 +162,7 @@ test "all summer, the player is told just what left the gravel and the veins" (
   spring = game.summer
   while not game.is_over() {
     before = game.summer
-    line = likely_line(spring.field.river, edit rng)
+    line = likely_line(game.summer, edit rng)
     answer = game.answer(line)
     expect not answer.lines().any(starts_with_unit)
     after = game.summer
@@ -246,6 +254,48 @@ test "a trench strikes a vein exactly where autumn shows one, and of the same ki
   }
 }
 
+// Plays a list of orders, such as "f4, dig 2".
+fn answer_after(orders_given: Str) -> Text { last_answer(orders_given.split_text(", ").list()) }
+
+// River 7 has veins at F4, G2 and A9. Most of these games have later reasons to refuse as well.
+test "a shaft is refused for the first reason that applies" {
+  two_troughs = "stake, build, up, stake, build"
+  (before, reason) = each(
+    ("{two_troughs}, dig 40, up", "You can only dig or build on a claim that you've staked."),
+    ("f4, trench", "You can only dig or build on a claim that you've staked."),
+    ("{two_troughs}, f4, stake, dig 39", "A shaft needs a vein that your trench has struck."),
+    ("f4, trench, down, trench, stake", "A shaft needs a vein that your trench has struck."),
+    ("f4, trench, stake, shaft, build, dig 39", "You already have a shaft here."),
+    ("{two_troughs}, f4, trench, stake, dig 38", "You have no nails left for a shaft."),
+    (
+      "f4, trench, stake, dig 43",
+      "Too few meals. You have food for 8 steps or pans, or 2 days of heavy work.",
+    ),
+  )
+  expect answer_after("{before}, shaft") == reason
+}
+
+test "shafts and troughs share the nails" {
+  one_shaft = "f4, trench, stake, shaft"
+  expect answer_after(one_shaft) == """
+    After 3 days of blasting and timbering, your shaft is down to the ore.
+    [Day 10 | at F4 | 128 meals | 2 stakes | nails for 1 trough | pouch 4.0 g]
+    """
+
+  both = "{one_shaft}, {each("build", "g2, trench, stake, shaft")}"
+  expect answer_after(both).contains("| nails for 0 troughs |")
+  expect answer_after("{both}, a9, trench, stake, shaft") == "You have no nails left for a shaft."
+  expect answer_after("{both}, a9, stake, build") == "You have no nails left for another trough."
+}
+
+test "looking tells of the claim, the trough, the trench and then the shaft" {
+  expect answer_after("f4, trench, stake, shaft, build, look").starts_with("""
+    F4, on the Fox. The current slows around a wide bend, and drops what it
+    carries. This is your claim. Your trough stands ready. Your trench struck the
+    mother lode. Your shaft stands ready.
+    """)
+}
+
 test "the help doesn't write off rapids, which can be among a river's richest sites" {
   var game = Game(14085)
   expect game.ending().contains("A5  rapids           110.2 g")
@@ -317,6 +367,7 @@ data Diary {
   dug_mg: Int? = none,
   found: Text? = none,  // By a trench.
   picked: Text = "-",
+  has_shaft: Bool = false,
 }
 
 data SeenPan { patch: Patch, mg: Int, texture: Texture? }
@@ -325,6 +376,7 @@ data SeenPan { patch: Patch, mg: Int, texture: Texture? }
 fn Diary.record(edit self, answer: Str, washed_mg: Int) {
   if answer.starts_with("You drive a stake") { @mark = "+" }
   if answer.contains("water runs down your trough") { @mark = "#" }
+  if answer.contains("your shaft is down") { @has_shaft = true }
   if answer.starts_with("You dig for") { @dug_mg = (@dug_mg else 0) + washed_mg }
   if answer.starts_with("You cut a trench") {
     @found =
@@ -408,6 +460,7 @@ test "all summer, map, notes and look show just what the player has done and see
     here = diaries[game.summer.you.site]
     expect look.contains("This is your claim.") == (here.mark != "")
     expect look.contains("Your trough stands ready.") == (here.mark == "#")
+    expect look.contains("Your shaft stands ready.") == here.has_shaft
     for kind in ["barren rock", "lesser vein", "mother lode"] {
       expect look.contains(kind) == (here.found == kind)
     }
@@ -417,7 +470,7 @@ test "all summer, map, notes and look show just what the player has done and see
     }
 
     had_mg = left_mg(game.summer)
-    answer = game.answer(likely_line(river, edit rng))
+    answer = game.answer(likely_line(game.summer, edit rng))
     diaries[game.summer.you.site].record(answer, had_mg - left_mg(game.summer))
   }
 }
@@ -437,6 +490,7 @@ fn spellings(river: River, site: SiteId) -> List<(Order, Text)> {
     (:build, "build, build trough"),
     (:dig(1), "dig 1, dig"),
     (:trench, "trench"),
+    (:shaft, "shaft, build shaft"),
     (:look, "look, l"),
     (:map, "map, m"),
     (:notes, "notes, n, notebook"),
@@ -463,6 +517,6 @@ test "all summer, every spelling gets its order's answer and leaves the same gam
       }
     }
 
-    _ = game.answer(likely_line(river, edit rng))
+    _ = game.answer(likely_line(game.summer, edit rng))
   }
 }

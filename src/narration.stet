@@ -6,7 +6,7 @@ import ./goldfield { Rock }
 import ./river { Ground, River, SiteId }
 import ./summer {
   Prospector, Refusal, Sample, Trench, Work, build_days, heavy_day_meals, packed_meals,
-  packed_stakes, packed_troughs, trench_days,
+  packed_stakes, packed_troughs, shaft_days, trench_days,
 }
 
 const punctuation = ascii_set(".,")
@@ -48,6 +48,7 @@ pub fn help() -> Text {
     trench           search this hillside for a vein     {trench_days * heavy_day_meals} meals
     stake            claim this site, so you may dig it  1 meal
     build            build a trough on your claim        {build_days * heavy_day_meals} meals
+    shaft            sink a shaft on your claim's vein   {shaft_days * heavy_day_meals} meals
     dig, dig 5       work your claim for some days       {heavy_day_meals} meals a day
     map, notes       open your field notebook            free
     look, help       look around, or read this again     free
@@ -62,7 +63,7 @@ pub fn help() -> Text {
 }
 
 pub fn status(river: River, you: Prospector) -> Text {
-  troughs_left = (packed_troughs - you.troughs.size).with_noun("trough", "troughs")
+  troughs_left = you.nails_left().with_noun("trough", "troughs")
   parts = [
     "Day {you.half_days / 2 + 1}",
     "at {river.label(you.site)}",
@@ -97,6 +98,7 @@ pub fn surroundings(river: River, you: Prospector) -> Text {
   if you.claims.has(you.site) { scene.add(" This is your claim.") }
   if you.troughs.has(you.site) { scene.add(" Your trough stands ready.") }
   if you.trench_at(you.site) is some(trench) { scene.add(" {recollection(trench.rock)}") }
+  if you.shafts.has(you.site) { scene.add(" Your shaft stands ready.") }
 
   upstream = match river.above(you.site).map(id => site_name(river, id)) {
     [] => "only a spring"
@@ -117,6 +119,7 @@ pub fn outcome(river: River, you: Prospector, work: Work) -> Text {
     :build => "After {build_days} days of sawing and hammering, water runs down your trough."
     :dig(days) => dug(you, days)
     :trench => trenched(river, you.trenches.last() else panic("a trench is recorded"))
+    :shaft => "After {shaft_days} days of blasting and timbering, your shaft is down to the ore."
   }
 }
 
@@ -183,6 +186,9 @@ pub fn refusal(reason: Refusal, you: Prospector) -> Text {
     :already_built => "You already have a trough here."
     :out_of_nails => "You have no nails left for another trough."
     :already_trenched => "You've already cut a trench here."
+    :not_struck => "A shaft needs a vein that your trench has struck."
+    :already_sunk => "You already have a shaft here."
+    :no_nails_for_shaft => "You have no nails left for a shaft."
     :too_few_meals => {
       light = you.meals.with_noun("step or pan", "steps or pans")
       heavy = you.heavy_days_left().with_noun("day", "days")

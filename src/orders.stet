@@ -12,6 +12,7 @@ pub type Order =
   | build
   | dig(Days)
   | trench
+  | shaft
   | look
   | map
   | notes
@@ -40,6 +41,7 @@ pub fn read(line: Str, river: River) -> Order {
     ["dig"] => :dig(1)
     ["dig", number] => :dig(read_days(number) else fail Mistake.bad_days)
     ["trench"] => :trench
+    ["shaft"] | ["build", "shaft"] => :shaft
     ["look" | "l"] => :look
     ["map" | "m"] => :map
     ["notes" | "notebook" | "n"] => :notes

@@ -18,6 +18,8 @@ test order {
   "dig"         => :dig(1)
   "dig 12"      => :dig(12)
   "Trench"      => :trench
+  "shaft"       => :shaft
+  "build shaft" => :shaft
   "go home"     => :home
 }
 

@@ -6,11 +6,11 @@ import ./river { SiteId, mouth }
 
 pub const packed_meals = 150
 pub const packed_stakes = 3
-pub const packed_troughs = 2
+pub const packed_troughs = 2  // A shaft takes the nails of one.
 
 pub type Days = Int where it >= 1
 
-pub type Work = walk(SiteId) | pan(Patch) | stake | build | dig(Days) | trench
+pub type Work = walk(SiteId) | pan(Patch) | stake | build | dig(Days) | trench | shaft
 
 pub type Refusal =
   | already_here
@@ -20,12 +20,16 @@ pub type Refusal =
   | already_built
   | out_of_nails
   | already_trenched
+  | not_struck
+  | already_sunk
+  | no_nails_for_shaft
   | too_few_meals
 
 // A step along the bank, a pan or a stake takes half a day and one meal. Heavy work is hungrier.
 pub const heavy_day_meals = 3
 pub const build_days = 3
 pub const trench_days = 1
+pub const shaft_days = 3
 
 pub data Sample { site: SiteId, patch: Patch, gold: Gold, texture: Texture? }
   // A pan's look fits its grains. They don't tell whether it was near enough a vein to be rough.
@@ -42,6 +46,7 @@ pub data Prospector {
   half_days: Size = 0,
   claims: List<SiteId> = [],
   troughs: List<SiteId> = [],
+  shafts: List<SiteId> = [],
   samples: List<Sample> = [],
   diggings: List<Digging> = [],
   trenches: List<Trench> = [],
@@ -69,6 +74,13 @@ pub fn Prospector.trench_at(self, site: SiteId) -> Trench? {
   @trenches.first_where(trench => trench.site == site)
 }
 
+fn Prospector.has_struck(self, site: SiteId) -> Bool {
+  @trenches.any(trench => trench.site == site and trench.rock != :barren)
+}
+
+// How many more troughs or shafts there are nails for.
+pub fn Prospector.nails_left(self) -> Int { packed_troughs - @troughs.size - @shafts.size }
+
 pub fn Prospector.heavy_days_left(self) -> Int { @meals / heavy_day_meals }
 
 pub fn Prospector.is_out_of_food(self) -> Bool { @meals == 0 }
@@ -76,7 +88,7 @@ pub fn Prospector.is_out_of_food(self) -> Bool { @meals == 0 }
 pub type Summer { pub readonly field: Goldfield, pub readonly you: Prospector }
   claim @you.site < @field.deposits.size
   claim @you.meals <= packed_meals
-  claim @you.claims.size <= packed_stakes and @you.troughs.size <= packed_troughs
+  claim @you.claims.size <= packed_stakes and @you.troughs.size + @you.shafts.size <= packed_troughs
 
   // The pouch holds exactly what has left the gravel and the veins.
   claim @you.pouch_weight() == @field.recovered_weight()
@@ -92,6 +104,9 @@ pub type Summer { pub readonly field: Goldfield, pub readonly you: Prospector }
 
   // Each trench found what's really at its site.
   claim every trench in @you.trenches { @field.has_rock(trench.site, trench.rock) }
+
+  // Shafts are only ever on the player's own claims, and at veins.
+  claim every site in @you.shafts { @you.claims.has(site) and not @field.has_rock(site, :barren) }
 
   // The same washing of the same gravel has never paid more than it did before.
   claim every at, later in @you.samples {
@@ -132,10 +147,13 @@ fn Summer.refusal(self, work: Work) -> Refusal? {
     :walk(to) if to == @you.site => :already_here
     :stake if is_staked => :already_staked
     :stake if @you.claims.size == packed_stakes => :out_of_stakes
-    :build | :dig(_) if not is_staked => :not_staked
+    :build | :dig(_) | :shaft if not is_staked => :not_staked
     :build if @you.troughs.has(@you.site) => :already_built
-    :build if @you.troughs.size == packed_troughs => :out_of_nails
+    :build if @you.nails_left() == 0 => :out_of_nails
     :trench if @you.trench_at(@you.site) is not none => :already_trenched
+    :shaft if not @you.has_struck(@you.site) => :not_struck
+    :shaft if @you.shafts.has(@you.site) => :already_sunk
+    :shaft if @you.nails_left() == 0 => :no_nails_for_shaft
     else => none
   }
 }
@@ -145,7 +163,7 @@ spec fn Summer.price(self, work: Work) -> Int {
   match work {
     :walk(to) => @field.river.walk_length(@you.site, to)
     :pan(_) | :stake => 1
-    :build => 9
+    :build | :shaft => 9
     :dig(days) => 3 * days
     :trench => 3
   }
@@ -157,9 +175,13 @@ spec fn Prospector.may(self, work: Work) -> Bool {
     :walk(to) => to != @site
     :pan(_) => true
     :stake => not @claims.has(@site) and @claims.size < 3
-    :build => @claims.has(@site) and not @troughs.has(@site) and @troughs.size < 2
+    :build => @claims.has(@site) and not @troughs.has(@site) and @troughs.size + @shafts.size < 2
     :dig(_) => @claims.has(@site)
     :trench => every trench in @trenches { trench.site != @site }
+    :shaft => @claims.has(@site)
+      and (any trench in @trenches { trench.site == @site and trench.rock != :barren })
+      and not @shafts.has(@site)
+      and @troughs.size + @shafts.size < 2
   }
 }
 
@@ -222,13 +244,14 @@ pub fn Summer.perform(edit self, work: Work) {
         + (if work is :walk(_) | :pan(_) | :stake { meals } else { meals / 3 * 2 })
   }
 
-  // Only a walk moves the player. Stakes and troughs go where the player stands, and stay there.
+  // Only a walk moves the player. Stakes and buildings go where the player stands, and stay there.
   claim if succeeds {
     here = old @you.site
     @you.site == (if work is :walk(to) { to } else { here })
       and @you.claims == (if work is :stake { old @you.claims + [here] } else { old @you.claims })
       and @you.troughs
         == (if work is :build { old @you.troughs + [here] } else { old @you.troughs })
+      and @you.shafts == (if work is :shaft { old @you.shafts + [here] } else { old @you.shafts })
   }
 
   // No work adds gold to the river, or moves any within it.
@@ -275,6 +298,10 @@ pub fn Summer.perform(edit self, work: Work) {
       rock = @field.rock_at(@you.site)
       gold = @field.quarry(@you.site, :trench)
       @you.trenches.push(Trench { site: @you.site, rock, gold })
+    }
+    :shaft => {
+      @you.spend_heavy(shaft_days)
+      @you.shafts.push(@you.site)
     }
   }
 }

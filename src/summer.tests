@@ -6,12 +6,13 @@ fn after(works: [Work]) -> Summer {
 
 test "each kind of work has its price, in meals and half days" {
   prices: List<(Work, Int, Int)> = [
-    (:walk(4), 4, 4),
+    (:walk(8), 8, 8),  // A9 has a vein.
     (:pan(:head), 1, 1),
     (:stake, 1, 1),
     (:build, 9, 6),
     (:dig(5), 15, 10),
     (:trench, 3, 2),
+    (:shaft, 9, 6),
   ]
   var summer = Summer(7)
   for (work, meals, half_days) in prices {

@@ -34,12 +34,15 @@ test "hindsight spends the summer's food, and playing that way earns the best ve
   expect page.contains("100%") and page.ends_with("name it after you.")
 }
 
-// A trench and a trough at the mother lode, a claim that's dug by hand just below it, and pans down
+// A shaft and a trough at the mother lode, a claim that's dug by hand just below it, and pans down
 // to the mouth.
 fn after_a_season(spring: Summer) -> Summer {
   course = spring.field.river.course(spring.field.veins[0].site)
   var summer = set_up_at(spring, course[0])
-  for work in [Work.trench, :dig(6), :walk(course[1]), :stake, :dig(4)] { summer.perform(work) }
+  for work in [Work.trench, :shaft, :mine(3), :dig(6), :walk(course[1]), :stake, :dig(4)] {
+    summer.perform(work)
+  }
+
   for site in course[2..] {
     summer.perform(:walk(site))
     summer.perform(:pan(:middle))

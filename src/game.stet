@@ -53,6 +53,7 @@ fn action_for(order: Order, river: River, you: Prospector) -> Action {
     :dig(days) => :work(:dig(days))
     :trench => :work(:trench)
     :shaft => :work(:shaft)
+    :mine(days) => :work(:mine(days))
     :look => :say(look_around(river, you))
     :map => :say(with_status(notebook.map(river, you), river, you))
     :notes => :say(notebook.notes(river, you))

@@ -27,7 +27,9 @@ test "pans try each patch in turn" {
 
 test "mistakes, refusals and looking around cost nothing" {
   var game = Game(7)
-  _ = game.answer(each("dance", "dig", "build", "go a1", "down", "look", "help", "map", "notes"))
+  _ = game.answer(
+    each("dance", "dig", "build", "shaft", "mine", "go a1", "down", "look", "help", "map", "notes")
+  )
   expect game == Game(7)
 }
 
@@ -81,7 +83,7 @@ fn likely_line(summer: Summer, edit rng: Rng) -> Text {
   river = summer.field.river
   veins = summer.field.veins
   if veins.any(vein => vein.site == summer.you.site) and rng.below(3) > 0 {
-    return ["trench", "stake", "shaft"][rng.below(3)]
+    return ["trench", "stake", "shaft", "mine {rng.between(1, 4)}"][rng.below(4)]
   }
 
   match rng.below(13) {
@@ -91,7 +93,7 @@ fn likely_line(summer: Summer, edit rng: Rng) -> Text {
     3 => "build"
     4 | 5 => "dig {rng.between(1, 8)}"
     6 => "trench"
-    7 => "shaft"
+    7 => ["shaft", "mine 1"][rng.below(2)]
     8 => river.label(veins[rng.below(veins.size)].site)
     else => "pan {Patch.all[rng.below(3)].name}"
   }
@@ -149,6 +151,25 @@ fn check_trench(answer: Str, before: Summer, after: Summer) {
   }
 }
 
+fn check_mine(answer: Str, days: Int, before: Summer, after: Summer) {
+  expect after.field.deposits == before.field.deposits
+  var daily = List<Text>()
+  for at, vein in before.field.veins {
+    var grains = vein.left.coarse
+    for _ in 0..if vein.site == before.you.site { days } else { 0 } {
+      daily.push(weight(grains / 10 * 50))
+      grains -= grains / 10
+    }
+
+    expect after.field.veins[at].left == Gold { coarse: grains }
+  }
+
+  told = answer.replace("\n", " ")
+  expect number_before("day", told) == days and daily.size == days
+  expect told.contains("and crush {weight(left_mg(before) - left_mg(after))} from the ore.")
+  expect told.contains("Day by day: {daily.join(", ")}.") == (days > 1)
+}
+
 fn left_mg(summer: Summer) -> Int {
   summer.field.deposits.sum(deposit => deposit.left().mg())
     + summer.field.veins.sum(vein => vein.left.mg())
@@ -168,6 +189,7 @@ test "all summer, the player is told just what left the gravel and the veins" (
     after = game.summer
     if after == before { continue }
 
+    expect after.field.veins == before.field.veins or line == "trench" or line.starts_with("mine")
     site = before.you.site
     match line.words().list() {
       ["pan", name] => {
@@ -179,6 +201,8 @@ test "all summer, the player is told just what left the gravel and the veins" (
       ["dig", days] =>
         check_dig(answer, days.to_int() else panic("the line has days"), before, after)
       ["trench"] => check_trench(answer, before, after)
+      ["mine", days] =>
+        check_mine(answer, days.to_int() else panic("the line has days"), before, after)
       else => {}
     }
 
@@ -211,6 +235,7 @@ test "each refusal gives its own reason" {
     ("stake build build", "You already have a trough here."),
     ("stake build up stake build up stake build", "You have no nails left for another trough."),
     ("trench trench", "You've already cut a trench here."),
+    ("f4 trench stake mine", "You can only mine where you've sunk a shaft."),
   )
   expect last_answer(lines.words().list()) == reason
 }
@@ -286,6 +311,17 @@ test "shafts and troughs share the nails" {
   expect answer_after(both).contains("| nails for 0 troughs |")
   expect answer_after("{both}, a9, trench, stake, shaft") == "You have no nails left for a shaft."
   expect answer_after("{both}, a9, stake, build") == "You have no nails left for another trough."
+}
+
+test "mining is reported as a dig is, and a trough makes no difference to it" {
+  sunk = "f4, trench, stake, shaft, {each("look", "build")}"
+  expect answer_after("{sunk}, mine")
+    .starts_with("You mine for 1 day, and crush 40.5 g from the ore.\n[")
+  expect answer_after("{sunk}, mine, mine 4").starts_with("""
+    You mine for 4 days, and crush 125.5 g from the ore. Day by day: 36.5 g,
+    32.8 g, 29.5 g, 26.6 g.
+    [
+    """)
 }
 
 test "looking tells of the claim, the trough, the trench and then the shaft" {
@@ -368,16 +404,18 @@ data Diary {
   found: Text? = none,  // By a trench.
   picked: Text = "-",
   has_shaft: Bool = false,
+  mined_mg: Int? = none,
 }
 
 data SeenPan { patch: Patch, mg: Int, texture: Texture? }
 
-// A dig's total is printed rounded, so `washed_mg` gives it exactly.
-fn Diary.record(edit self, answer: Str, washed_mg: Int) {
+// The total of a dig or of mining is printed rounded, so `taken_mg` gives it exactly.
+fn Diary.record(edit self, answer: Str, taken_mg: Int) {
   if answer.starts_with("You drive a stake") { @mark = "+" }
   if answer.contains("water runs down your trough") { @mark = "#" }
   if answer.contains("your shaft is down") { @has_shaft = true }
-  if answer.starts_with("You dig for") { @dug_mg = (@dug_mg else 0) + washed_mg }
+  if answer.starts_with("You dig for") { @dug_mg = (@dug_mg else 0) + taken_mg }
+  if answer.starts_with("You mine for") { @mined_mg = (@mined_mg else 0) + taken_mg }
   if answer.starts_with("You cut a trench") {
     @found =
       ["mother lode", "lesser vein"].first_where(kind => answer.contains(kind)) else "barren rock"
@@ -418,7 +456,10 @@ fn Diary.row(self, site: Site) -> Text? {
   "{site.label()}{@mark} {site.ground.title} {latest.join(" ")} {dug}"
 }
 
-fn Diary.trench_row(self, site: Site) -> Text? { "{site.label()}{@mark} {try @found} {@picked}" }
+fn Diary.trench_row(self, site: Site) -> Text? {
+  mined = @mined_mg.map(mg => weight(mg)) else "-"
+  "{site.label()}{@mark} {try @found} {@picked} {mined}"
+}
 
 fn Diary.pin(self) -> Char? {
   if (try @found) == "barren rock" { 'x' } else { '*' }
@@ -429,7 +470,7 @@ fn expected_notes(river: River, diaries: [Diary]) -> Text {
   pans = river.ids().filter_map(id => diaries[id].row(river.sites[id]))
   trenches = river.ids().filter_map(id => diaries[id].trench_row(river.sites[id]))
   pan_table = "The latest pan from each patch:\nSite Ground Head Middle Tail Dug\n{pans.join("\n")}"
-  trench_table = "Your trenches:\nSite Found Picked\n{trenches.join("\n")}"
+  trench_table = "Your trenches:\nSite Found Picked Mined\n{trenches.join("\n")}"
   match (pans.size, trenches.size) {
     (0, 0) => "Your notebook is empty. Pan some gravel first."
     (_, 0) => pan_table
@@ -491,6 +532,7 @@ fn spellings(river: River, site: SiteId) -> List<(Order, Text)> {
     (:dig(1), "dig 1, dig"),
     (:trench, "trench"),
     (:shaft, "shaft, build shaft"),
+    (:mine(1), "mine 1, mine"),
     (:look, "look, l"),
     (:map, "map, m"),
     (:notes, "notes, n, notebook"),

@@ -227,6 +227,12 @@ pub spec fn Goldfield.rock_pays(
   }
 }
 
+pub spec fn Goldfield.mines_at_most(self, site: Int, gold: Gold) -> Bool {
+  every vein in @veins {
+    if vein.site == site { vein.pay(:shaft, 0) <= gold.weight() }
+  }
+}
+
 // Barren rock yields nothing.
 pub fn Goldfield.quarry(edit self, site: SiteId, quarrying: Quarrying) -> Gold {
   claim @is_quarried(old self, site, quarrying, 1)

@@ -50,6 +50,7 @@ pub fn help() -> Text {
     build            build a trough on your claim        {build_days * heavy_day_meals} meals
     shaft            sink a shaft on your claim's vein   {shaft_days * heavy_day_meals} meals
     dig, dig 5       work your claim for some days       {heavy_day_meals} meals a day
+    mine, mine 5     work your shaft for some days       {heavy_day_meals} meals a day
     map, notes       open your field notebook            free
     look, help       look around, or read this again     free
     home             end the summer                      free
@@ -59,6 +60,9 @@ pub fn help() -> Text {
     kinds even far from a vein, and rapids hold the least. Gravel is uneven:
     pans try its head, middle and tail in turn, or you can choose, as in pan tail.
     A trough washes three times what you can by hand, but no gravel ever refills.
+
+    Follow rough pans upstream, and cut a trench to be sure of a vein. A vein has
+    gold of its own, the mother lode most of all. A shaft takes a trough's nails.
     """
 }
 
@@ -120,6 +124,7 @@ pub fn outcome(river: River, you: Prospector, work: Work) -> Text {
     :dig(days) => dug(you, days)
     :trench => trenched(river, you.trenches.last() else panic("a trench is recorded"))
     :shaft => "After {shaft_days} days of blasting and timbering, your shaft is down to the ore."
+    :mine(days) => mined(you, days)
   }
 }
 
@@ -157,8 +162,22 @@ fn panned(sample: Sample) -> Text {
 fn dug(you: Prospector, days: Size) -> Text {
   tool = if you.troughs.has(you.site) { "through the trough" } else { "by hand" }
   yields = you.diggings.last_items(days).map(digging => digging.gold.mg())
-  var text = "You dig for {days.with_noun("day", "days")}, and wash {weight(yields.sum())} {tool}."
-  if days > 1 and yields.sum() > 0 {
+  total = weight(yields.sum())
+  day_by_day("You dig for {days.with_noun("day", "days")}, and wash {total} {tool}.", yields)
+}
+
+fn mined(you: Prospector, days: Size) -> Text {
+  yields = you.minings.last_items(days).map(mining => mining.gold.mg())
+  total = weight(yields.sum())
+  day_by_day(
+    "You mine for {days.with_noun("day", "days")}, and crush {total} from the ore.",
+    yields,
+  )
+}
+
+// Follows the summary of some days' work with what each of them paid, in milligrams.
+fn day_by_day(take text: Text, yields: [Int]) -> Text {
+  if yields.size > 1 and yields.sum() > 0 {
     text.add(" Day by day: {yields.map(mg => weight(mg)).join(", ")}.")
   }
 
@@ -189,6 +208,7 @@ pub fn refusal(reason: Refusal, you: Prospector) -> Text {
     :not_struck => "A shaft needs a vein that your trench has struck."
     :already_sunk => "You already have a shaft here."
     :no_nails_for_shaft => "You have no nails left for a shaft."
+    :no_shaft => "You can only mine where you've sunk a shaft."
     :too_few_meals => {
       light = you.meals.with_noun("step or pan", "steps or pans")
       heavy = you.heavy_days_left().with_noun("day", "days")

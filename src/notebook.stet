@@ -104,12 +104,22 @@ fn total_dug(you: Prospector, site: SiteId) -> Text {
 }
 
 fn trench_table(river: River, you: Prospector) -> Text? {
-  var rows: List<List<Text>> = [["Site", "Found", "Picked"]]
+  var rows: List<List<Text>> = [["Site", "Found", "Picked", "Mined"]]
   for id, site in river.sites {
     trench = you.trench_at(id) else continue
     picked = if trench.rock == :barren { "-" } else { weight(trench.gold.mg()) }
-    rows.push(["{site.label()}{claim_mark(you, id)}", trench.rock.title, picked])
+    rows.push([
+      "{site.label()}{claim_mark(you, id)}",
+      trench.rock.title,
+      picked,
+      total_mined(you, id),
+    ])
   }
 
   titled_table("Your trenches:", rows)
+}
+
+fn total_mined(you: Prospector, site: SiteId) -> Text {
+  days = you.minings.filter(mining => mining.site == site)
+  if days.is_empty() { "-" } else { weight(days.sum(day => day.gold.mg())) }
 }

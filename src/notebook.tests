@@ -61,10 +61,10 @@ test "the map marks each trench, except where the player stands" {
 test "trenches alone fill the notes, in the river's order" {
   expect notes(some_river(), Prospector { trenches: cut_trenches() }) == """
     Your trenches:
-    Site  Found        Picked
-    A1    barren rock  -
-    A2    mother lode  4.0 g
-    A4    lesser vein  950 mg
+    Site  Found        Picked  Mined
+    A1    barren rock  -       -
+    A2    mother lode  4.0 g   -
+    A4    lesser vein  950 mg  -
     """
 }
 

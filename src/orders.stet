@@ -13,6 +13,7 @@ pub type Order =
   | dig(Days)
   | trench
   | shaft
+  | mine(Days)
   | look
   | map
   | notes
@@ -23,7 +24,8 @@ pub table Mistake | advice: Str {
   unknown         | "That's no order I know. Type help for the list."
   bad_site        | "Go where? Name a site on the map, as in: go B2"
   bad_patch       | "Pan the head, the middle or the tail of the gravel, or just type pan."
-  bad_days        | "Dig for how many days? Give a number that a summer can hold, as in: dig 5"
+  bad_dig_days    | "Dig for how many days? Give a number that a summer can hold, as in: dig 5"
+  bad_mine_days   | "Mine for how many days? Give a number that a summer can hold, as in: mine 5"
 }
 
 pub fn read(line: Str, river: River) -> Order {
@@ -39,9 +41,11 @@ pub fn read(line: Str, river: River) -> Order {
     ["stake" | "claim"] | ["stake", "claim"] => :stake
     ["build"] | ["build", "trough"] => :build
     ["dig"] => :dig(1)
-    ["dig", number] => :dig(read_days(number) else fail Mistake.bad_days)
+    ["dig", number] => :dig(read_days(number) else fail Mistake.bad_dig_days)
     ["trench"] => :trench
     ["shaft"] | ["build", "shaft"] => :shaft
+    ["mine"] => :mine(1)
+    ["mine", number] => :mine(read_days(number) else fail Mistake.bad_mine_days)
     ["look" | "l"] => :look
     ["map" | "m"] => :map
     ["notes" | "notebook" | "n"] => :notes

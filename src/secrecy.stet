@@ -14,11 +14,18 @@ spec fn Game.has_worked_like(self, other: Game) -> Bool {
   you = @summer.you
   they = other.summer.you
   @has_gone_home == other.has_gone_home
-    and you
-      == Prospector { ..they, samples: you.samples, diggings: you.diggings, trenches: you.trenches }
+    and you == Prospector {
+      ..they,
+      samples: you.samples,
+      diggings: you.diggings,
+      trenches: you.trenches,
+      minings: you.minings,
+    }
     and you.samples.size == they.samples.size
     and you.diggings.size == they.diggings.size
     and you.trenches.size == they.trenches.size
+    and you.minings.size == they.minings.size
+    and (every at, mining in you.minings { mining.site == they.minings[at].site })
     and (every at, trench in you.trenches { trench.site == they.trenches[at].site })
     and (every at, sample in you.samples {
       sample.site == they.samples[at].site and sample.patch == they.samples[at].patch
@@ -32,6 +39,7 @@ spec fn Game.has_found_like(self, other: Game) -> Bool {
   @summer.you.samples == other.summer.you.samples
     and @summer.you.diggings == other.summer.you.diggings
     and @summer.you.trenches == other.summer.you.trenches
+    and @summer.you.minings == other.summer.you.minings
 }
 
 // Besides its answers, these are all that main asks of a game before autumn.

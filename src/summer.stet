@@ -10,7 +10,7 @@ pub const packed_troughs = 2  // A shaft takes the nails of one.
 
 pub type Days = Int where it >= 1
 
-pub type Work = walk(SiteId) | pan(Patch) | stake | build | dig(Days) | trench | shaft
+pub type Work = walk(SiteId) | pan(Patch) | stake | build | dig(Days) | trench | shaft | mine(Days)
 
 pub type Refusal =
   | already_here
@@ -23,6 +23,7 @@ pub type Refusal =
   | not_struck
   | already_sunk
   | no_nails_for_shaft
+  | no_shaft
   | too_few_meals
 
 // A step along the bank, a pan or a stake takes half a day and one meal. Heavy work is hungrier.
@@ -39,6 +40,8 @@ pub data Digging { site: SiteId, washing: Washing, gold: Gold }  // One day's.
 
 pub data Trench { site: SiteId, rock: Rock, gold: Gold }
 
+pub data Mining { site: SiteId, gold: Gold }  // One day's.
+
 // All that the player has and knows.
 pub data Prospector {
   site: SiteId = mouth,
@@ -50,12 +53,14 @@ pub data Prospector {
   samples: List<Sample> = [],
   diggings: List<Digging> = [],
   trenches: List<Trench> = [],
+  minings: List<Mining> = [],
 }
 
 pub spec fn Prospector.pouch_weight(self) -> Int {
   @samples.sum(sample => sample.gold.weight())
     + @diggings.sum(digging => digging.gold.weight())
     + @trenches.sum(trench => trench.gold.weight())
+    + @minings.sum(mining => mining.gold.weight())
 }
 
 pub fn Prospector.pouch_mg(self) -> Int {
@@ -64,6 +69,7 @@ pub fn Prospector.pouch_mg(self) -> Int {
   @samples.sum(sample => sample.gold.mg())
     + @diggings.sum(digging => digging.gold.mg())
     + @trenches.sum(trench => trench.gold.mg())
+    + @minings.sum(mining => mining.gold.mg())
 }
 
 pub fn Prospector.samples_at(self, site: SiteId) -> List<Sample> {
@@ -105,8 +111,9 @@ pub type Summer { pub readonly field: Goldfield, pub readonly you: Prospector }
   // Each trench found what's really at its site.
   claim every trench in @you.trenches { @field.has_rock(trench.site, trench.rock) }
 
-  // Shafts are only ever on the player's own claims, and at veins.
+  // Shafts are only ever on the player's own claims and at veins, and all mining is at a shaft.
   claim every site in @you.shafts { @you.claims.has(site) and not @field.has_rock(site, :barren) }
+  claim every mining in @you.minings { @you.shafts.has(mining.site) }
 
   // The same washing of the same gravel has never paid more than it did before.
   claim every at, later in @you.samples {
@@ -132,6 +139,14 @@ pub type Summer { pub readonly field: Goldfield, pub readonly you: Prospector }
     @field.pays_at_most(digging.site, digging.washing, digging.gold)
   }
 
+  // Nor has a day's mining paid more than an earlier one at the same vein, and nor would it now.
+  claim every at, later in @you.minings {
+    every earlier in @you.minings[..at] {
+      if later.site == earlier.site { later.gold.weight() <= earlier.gold.weight() }
+    }
+  }
+  claim every mining in @you.minings { @field.mines_at_most(mining.site, mining.gold) }
+
 pub fn Summer.new(seed: u32) -> Summer {
   // The player starts the same way on every river, so the start gives nothing away.
   claim result.you == Prospector {}
@@ -154,6 +169,7 @@ fn Summer.refusal(self, work: Work) -> Refusal? {
     :shaft if not @you.has_struck(@you.site) => :not_struck
     :shaft if @you.shafts.has(@you.site) => :already_sunk
     :shaft if @you.nails_left() == 0 => :no_nails_for_shaft
+    :mine(_) if not @you.shafts.has(@you.site) => :no_shaft
     else => none
   }
 }
@@ -164,7 +180,7 @@ spec fn Summer.price(self, work: Work) -> Int {
     :walk(to) => @field.river.walk_length(@you.site, to)
     :pan(_) | :stake => 1
     :build | :shaft => 9
-    :dig(days) => 3 * days
+    :dig(days) | :mine(days) => 3 * days
     :trench => 3
   }
 }
@@ -182,6 +198,7 @@ spec fn Prospector.may(self, work: Work) -> Bool {
       and (any trench in @trenches { trench.site == @site and trench.rock != :barren })
       and not @shafts.has(@site)
       and @troughs.size + @shafts.size < 2
+    :mine(_) => @shafts.has(@site)
   }
 }
 
@@ -220,6 +237,19 @@ spec fn Summer.has_trenched(self, earlier: Summer) -> Bool {
     and trench.site == site
     and @field.is_quarried(earlier.field, site, :trench, 1)
     and earlier.field.rock_pays(site, :trench, 0, trench.gold)
+}
+
+// Whether one vein has been mined for `days` since `earlier`, and each day's pay is a new mining.
+spec fn Summer.has_mined(self, earlier: Summer, days: Int) -> Bool {
+  site = earlier.you.site
+  first = earlier.you.minings.size
+  @you.minings.size == first + days
+    and earlier.you.minings.is_prefix_of(@you.minings)
+    and @field.is_quarried(earlier.field, site, :shaft, days)
+    and every day in 0..days {
+      mining = @you.minings[first + day]
+      mining.site == site and earlier.field.rock_pays(site, :shaft, day, mining.gold)
+    }
 }
 
 pub fn Summer.perform(edit self, work: Work) {
@@ -264,10 +294,13 @@ pub fn Summer.perform(edit self, work: Work) {
   claim if work is not :dig(_) { @you.diggings == old @you.diggings }
   claim work is :pan(_) | :dig(_) or @field.deposits == old @field.deposits
 
-  // A trench pays just what it takes from the vein at its site. No other work touches any.
+  // A trench or mining pays just what it takes from the vein at its site. No other work touches
+  // any.
   claim if succeeds and work is :trench { @has_trenched(old self) }
+  claim if succeeds and work is :mine(days) { @has_mined(old self, days) }
   claim if work is not :trench { @you.trenches == old @you.trenches }
-  claim work is :trench or @field.veins == old @field.veins
+  claim if work is not :mine(_) { @you.minings == old @you.minings }
+  claim work is :trench | :mine(_) or @field.veins == old @field.veins
 
   if @refusal(work) is some(reason) { fail reason }
   match work {
@@ -303,6 +336,10 @@ pub fn Summer.perform(edit self, work: Work) {
       @you.spend_heavy(shaft_days)
       @you.shafts.push(@you.site)
     }
+    :mine(days) => {
+      @you.spend_heavy(days)
+      @mine(days)
+    }
   }
 }
 
@@ -328,6 +365,29 @@ fn Summer.dig_one_day(edit self) {
   washing: Washing = if @you.troughs.has(@you.site) { :trough } else { :by_hand }
   gold = @field.wash(@you.site, washing)
   @you.diggings.push(Digging { site: @you.site, washing, gold })
+}
+
+fn Summer.mine(edit self, days: Days) {
+  require @you.shafts.has(@you.site)
+
+  claim @has_mined(old self, days)
+  claim @you == Prospector { ..old @you, minings: @you.minings }
+
+  for day in 0..days {
+    invariant @has_mined(old self, day)
+
+    @mine_one_day()
+  }
+}
+
+fn Summer.mine_one_day(edit self) {
+  require @you.shafts.has(@you.site)
+
+  claim @has_mined(old self, 1)
+  claim @you == Prospector { ..old @you, minings: @you.minings }
+
+  gold = @field.quarry(@you.site, :shaft)
+  @you.minings.push(Mining { site: @you.site, gold })
 }
 
 fn Prospector.spend_light(edit self, half_days: Size) {

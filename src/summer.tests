@@ -13,6 +13,7 @@ test "each kind of work has its price, in meals and half days" {
     (:dig(5), 15, 10),
     (:trench, 3, 2),
     (:shaft, 9, 6),
+    (:mine(5), 15, 10),
   ]
   var summer = Summer(7)
   for (work, meals, half_days) in prices {
@@ -45,6 +46,14 @@ test "work is refused for the right reason" {
   expect after([:stake, :dig(50)]) fails :too_few_meals
   expect after([:stake, :dig(Int.max_value())]) fails :too_few_meals
   expect after([:stake, :dig(49), :walk(3)]) fails :too_few_meals
+}
+
+test "mining is refused without a shaft here, and then for too few meals" {
+  sunk: List<Work> = [:walk(8), :trench, :stake, :shaft]
+  expect after(sunk[..3] + [Work.mine(50)]) fails :no_shaft
+  expect after(sunk + [Work.walk(7), :mine(1)]) fails :no_shaft
+  expect after(sunk + [Work.mine(each(44, Int.max_value()))]) fails :too_few_meals
+  expect after(sunk + [Work.mine(43)]).is_over()
 }
 
 test "the last meal can be eaten, and ends the summer" {

@@ -6,7 +6,7 @@ import ./goldfield { Goldfield }
 import ./narration { paragraph, weight }
 import ./notebook
 import ./river { SiteId }
-import ./summer { Summer }
+import ./summer { Summer, Work }
 import ./vein { Vein }
 
 const richest_listed = 6
@@ -91,31 +91,37 @@ fn ledger_row(title: Str, ore: [Vein], gravel: [Deposit]) -> List<Text> {
   ]
 }
 
-// A summer spent by someone who knew the two richest sites, and how to share the days between them.
-// Rivers differ a lot, so the player is measured against this. It isn't always the best possible.
+// A site to claim, the work that makes it ready, and then a day's work there.
+data Stop { site: SiteId, setup: List<Work>, day: Work }
+
+// A summer spent by someone who knew the mother lode and the richest gravel, and how to share the
+// days between them. Rivers differ a lot, so the player is measured against this. It isn't always
+// the best possible.
 fn hindsight(spring: Summer) -> Summer {
-  sites =
-    richest_first(spring.field)[..2].sorted_by(site => spring.field.river.sites[site].distance)
-  var at_first = set_up_at(spring, sites[0]) catch _ { panic("there's food for one trough") }
+  field = spring.field
+  lode = Stop { site: field.veins[0].site, setup: [:trench, :shaft], day: :mine(1) }
+  gravel = Stop { site: richest_first(field)[0], setup: [:build], day: :dig(1) }
+  stops = [lode, gravel].sorted_by(stop => field.river.sites[stop.site].distance)
+  var at_first = set_up_at(spring, stops[0]) catch _ { panic("there's food for one stop") }
   var best = at_first
   loop {
-    // The search ends when another day here would leave too few meals to set up at the second site.
+    // The search ends when the days here leave too few meals to set up at the second stop.
     {
-      at_first.perform(:dig(1))
-      var at_second = set_up_at(at_first, sites[1])
-      while at_second.you.heavy_days_left() > 0 { at_second.perform(:dig(1)) }
+      var at_second = set_up_at(at_first, stops[1])
+      while at_second.you.heavy_days_left() > 0 { at_second.perform(stops[1].day) }
       if at_second.you.pouch_mg() > best.you.pouch_mg() { best = at_second }
+      at_first.perform(stops[0].day)
     } catch reason {
-      if reason != :too_few_meals { panic("the plan needs only two stakes and two troughs") }
+      if reason != :too_few_meals { panic("the plan needs only two stakes and two buildings") }
       return best
     }
   }
 }
 
-fn set_up_at(take summer: Summer, site: SiteId) -> Summer {
-  if summer.you.site != site { summer.perform(:walk(site)) }
-  summer.perform(:stake)
-  summer.perform(:build)
+fn set_up_at(take summer: Summer, stop: Stop) -> Summer {
+  if summer.you.site != stop.site { summer.perform(:walk(stop.site)) }
+  if not summer.you.claims.has(stop.site) { summer.perform(:stake) }
+  for work in stop.setup { summer.perform(work) }
   summer
 }
 
@@ -129,9 +135,10 @@ table verdict(percent: Int) -> Str {
 }
 
 fn reckoning(pouch_mg: Int, knowing: Summer) -> Text {
-  sites = knowing.you.troughs.map(site => knowing.field.river.label(site)).join(" and ")
+  shaft = knowing.field.river.label(knowing.you.shafts[0])
+  trough = knowing.field.river.label(knowing.you.troughs[0])
   percent = pouch_mg * 100 / knowing.you.pouch_mg()
-  comparison = "With this map in spring, troughs at {sites} would have washed "
-    + "{weight(knowing.you.pouch_mg())}. You got {percent}% of that."
+  comparison = "With this map in spring, a shaft at {shaft} and a trough at {trough} would have "
+    + "yielded {weight(knowing.you.pouch_mg())}. You got {percent}% of that."
   "You take home {weight(pouch_mg)} of gold.\n{paragraph(comparison)}\n{verdict(percent)}"
 }

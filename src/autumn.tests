@@ -1,6 +1,9 @@
 import ./deposit { Patch }
 import ./reading_maps { marks_at }
-import ./summer { Work }
+
+fn with_trough_at(summer: Summer, site: SiteId) -> Summer {
+  set_up_at(summer, Stop { site, setup: [:build], day: :dig(1) })
+}
 
 test "autumn shows every vein, and fits in 80 columns" (seed: u32) {
   spring = Summer(seed)
@@ -15,7 +18,7 @@ test "the ledger lists even a poor claim, and its total is the pouch" (seed: u32
   ranked = richest_first(summer.field)
   poorest = ranked[ranked.size - 1]
   summer.perform(:pan(:head))
-  summer = set_up_at(set_up_at(summer, poorest), ranked[0])
+  summer = with_trough_at(with_trough_at(summer, poorest), ranked[0])
   summer.perform(:dig(5))
 
   table_text = ledger(summer)
@@ -29,7 +32,7 @@ test "the ledger lists even a poor claim, and its total is the pouch" (seed: u32
 test "hindsight spends the summer's food, and playing that way earns the best verdict" (seed: u32) {
   spring = Summer(seed)
   knowing = hindsight(spring)
-  expect knowing.you.troughs.size == 2 and knowing.you.meals < 3
+  expect knowing.you.shafts.size == 1 and knowing.you.troughs.size == 1 and knowing.you.meals < 3
   page = report(spring, knowing)
   expect page.contains("100%") and page.ends_with("name it after you.")
 }
@@ -38,7 +41,7 @@ test "hindsight spends the summer's food, and playing that way earns the best ve
 // to the mouth.
 fn after_a_season(spring: Summer) -> Summer {
   course = spring.field.river.course(spring.field.veins[0].site)
-  var summer = set_up_at(spring, course[0])
+  var summer = with_trough_at(spring, course[0])
   for work in [Work.trench, :shaft, :mine(3), :dig(6), :walk(course[1]), :stake, :dig(4)] {
     summer.perform(work)
   }
@@ -145,27 +148,59 @@ test "the player takes home what left the river, and is measured against hindsig
   knowing = hindsight(spring)
   river = spring.field.river
   ranked = river.ids().sorted_by(site => -in_gravel(spring, site))
-  expect knowing.you.troughs.sorted() == ranked[..2].sorted()
+  lode = spring.field.veins[0].site
+  expect knowing.you.shafts == [lode] and knowing.you.troughs == ranked[..1]
 
   took = held(spring, ranked, ranked) - held(ended, ranked, ranked)
-  best = ranked.sum(site => in_gravel(spring, site) - in_gravel(knowing, site))
-  labels = knowing.you.troughs.map(site => river.label(site))
+  best = held(spring, ranked, ranked) - held(knowing, ranked, ranked)
+  plan = "a shaft at {river.label(lode)} and a trough at {river.label(ranked[0])}"
   page = report(spring, ended).replace("\n", " ")
   expect page.contains("You take home {weight(took)} of gold.")
-  expect page.contains("troughs at {labels[0]} and {labels[1]} would have washed {weight(best)}.")
+  expect page.contains("{plan} would have yielded {weight(best)}.")
   expect page.contains("You got {took * 100 / best}% of that.")
 }
 
-test "no other way to share the days between hindsight's two sites pays more" (seed: u32) {
-  spring = Summer(seed)
-  knowing = hindsight(spring)
-  sites = knowing.you.troughs
-  days = knowing.you.diggings.size
-  for first_days in 1..days {
-    var summer = set_up_at(spring, sites[0])
-    summer.perform(:dig(first_days))
-    summer = set_up_at(summer, sites[1])
-    summer.perform(:dig(days - first_days))
-    expect summer.you.pouch_mg() <= knowing.you.pouch_mg()
+// The plan in NOTES.md, worked out by arithmetic and not by playing it.
+fn best_plan_mg(spring: Summer) -> Int {
+  river = spring.field.river
+  vein = spring.field.veins.max_by(vein => vein.shed.mg()) else panic("there are veins")
+  gravel = river.ids().sorted_by(site => -in_gravel(spring, site))[0]
+  steps = min(river.sites[vein.site].distance, river.sites[gravel].distance)
+    + river.steps_between(vein.site, gravel)
+  stakes = if gravel == vein.site { 1 } else { 2 }
+  days = (150 - steps - stakes - 3 - 9 - 9) / 3
+
+  picked = vein.left.coarse / 100
+  var pays = daily_mg(vein.left.coarse - picked, 50, 10, days)
+  patches = Patch.all.map(patch => spring.field.deposits[gravel].left_in(patch))
+  washed = patches.flat_map(gold => [
+    daily_mg(gold.coarse, 50, 8, days),
+    daily_mg(gold.flakes, 10, 8, days),
+    daily_mg(gold.specks, 2, 8, days),
+  ])
+  for day in 0..days { pays.push(washed.sum(size => size[day])) }
+
+  // No day pays more than the one before it at the same work, so the best days can all be had.
+  50 * picked + pays.sorted().last_items(days).sum()
+}
+
+fn daily_mg(grains: Int, grain_mg: Int, parts: Int, days: Int) -> List<Int> {
+  var left = grains, pays = List<Int>()
+  for _ in 0..days {
+    pays.push(left / parts * grain_mg)
+    left -= left / parts
   }
+
+  pays
+}
+
+test "no other way to share the days between hindsight's two stops pays more" (seed: u32) {
+  spring = Summer(seed)
+  expect hindsight(spring).you.pouch_mg() == best_plan_mg(spring)
+}
+
+test "hindsight goes first to whichever is nearer the mouth, and stakes a shared site once" {
+  (seed, claims) = each((0, "A5 G1"), (15, "A5 B4"), (7, "F4"))
+  knowing = hindsight(Summer(u32(seed)))
+  expect knowing.you.claims.map(site => knowing.field.river.label(site)).join(" ") == claims
 }

@@ -21,6 +21,16 @@ yes pan | head -n 200 | "$PROGRAM" --seed 4294967295 > out
 test "$(grep -c 'You swirl' out)" = 150
 grep -q 'last of your provisions' out
 
+# The longest spell of mining, and then a summer of nothing but trenches.
+printf 'go a5\ntrench\nstake\nshaft\nmine 45\nmine 44\nnotes\n' | "$PROGRAM" --seed 15 > out
+grep -q '^Too few meals' out
+grep -q '^You mine for 44 days' out
+for stream in a b c d e f g h; do
+  for number in 1 2 3 4 5 6 7 8 9; do printf '%s\ntrench\nmap\nnotes\n' "$stream$number"; done
+done | "$PROGRAM" --seed 7 > out
+grep -q '^A9 *lesser vein *2\.2 g *-$' out
+grep -q '^You take home' out
+
 # A line of ten megabytes is just another mistake.
 { head -c 10000000 /dev/zero | tr '\0' x; printf '\npan\n'; } | "$PROGRAM" > out
 grep -q 'no order I know' out

@@ -2,8 +2,9 @@
 
 A terminal game. Spend one summer tracing gold up a branching river, and decide when to stop
 sampling and start digging. A few veins are hidden in the hills, and four hundred floods have carried
-their grains downstream. You have 150 meals, three claim stakes and the nails for two troughs. In
-autumn, the whole river is revealed beside what you took home.
+their grains downstream. You can wash the gravel, or strike a vein and mine it. You have 150 meals,
+three claim stakes and the nails for two troughs, two shafts or one of each. In autumn, the whole
+river is revealed beside what you took home.
 
 ## Playing
 
@@ -17,16 +18,20 @@ Type one order on each line. The map needs a terminal with UTF-8 and 80 columns.
 |-|-|-|
 | `go B2`, `up`, `down` | Walks the banks | 1 a step |
 | `pan`, `pan tail` | Washes 1/100 of the gold in the site's head, middle or tail | 1 |
+| `trench` | Tells whether the site has a vein, once, and picks 1/100 of its gold | 3 |
 | `stake` | Claims the site, so that you may dig and build there | 1 |
 | `build` | Builds a washing trough | 9 |
+| `shaft` | Sinks a shaft on your claim, where your trench has struck a vein | 9 |
 | `dig`, `dig 5` | Washes 1/25 of what's left at the site each day, or 1/8 with a trough | 3 a day |
+| `mine`, `mine 5` | Takes 1/10 of what's left in your shaft's vein each day | 3 a day |
 | `map`, `notes` | Opens the field notebook | |
 | `look`, `help` | Describes the site, or the orders | |
 | `home` | Ends the summer | |
 
 A rough pan proves that a vein is within two steps, but its absence proves nothing: even a vein
 needn't pan rough. Slow bends can be rich far from any vein, and rapids hold the least. A blank pan
-proves nothing either, least of all in rapids: a lean patch can show no color even at a vein.
+proves nothing either, least of all in rapids: a lean patch can show no color even at a vein. Only a
+trench makes sure. Each vein has gold of its own, apart from the gravel, and the mother lode has most.
 
 This is part of a notebook's map, with the milligrams in an average pan. A site is marked rough if any
 pan there was, and otherwise worn or fine, by its pans taken together:
@@ -38,9 +43,11 @@ pan there was, and otherwise worn or fine, by its pans taken together:
                          ╰─[D1]──@(D2)─── D3  Dipper
                             0      0
 
+A vein that you've struck gets a `*` before it, and a barren trench an `x`.
+
 To watch a short season:
 
-    printf 'go f4\npan\nstake\nbuild\ndig 10\nmap\nhome\n' | tmp/main --seed 7
+    printf 'go f4\npan\ntrench\nstake\nbuild\nshaft\ndig 10\nmine 10\nmap\nhome\n' | tmp/main --seed 7
 
 ## What's proved
 
@@ -49,24 +56,36 @@ The river:
 - Gold lies only at a vein or downstream from one.
 - The floods neither make nor lose gold. What they leave at the sites and carry to the sea weighs just
   what the veins shed, however the trails meet. How much each site's deposit gets is only tested.
+- A vein's store is the weight that it shed in a hundred floods, all in coarse grains. No site has two
+  veins.
 
 The work:
 
-- Each grain that the floods left at a site is either still there or has been recovered, and the
-  pouch weighs exactly what has left the gravel.
-- No work adds a grain to any patch of gravel, or changes the veins or where gold was placed.
+- Each grain that the floods left at a site, or that a vein held in spring, is either still there or
+  has been recovered. The pouch weighs exactly what has left the gravel and the veins.
+- No work adds a grain to any patch of gravel or any vein, moves a vein or changes where gold was
+  placed.
 - A pan gets 1/100 of one patch where you stand, and leaves every other patch on the river as it was.
   Each day of a dig gets 1/25 of the site's three patches, or 1/8 if your trough is there, and touches
   no other site. Shares are rounded down for each size of grain. No other work touches any gravel.
-- All summer, the same washing of the same gravel never pays more than it did before.
+- A trench finds a vein exactly where there is one, and the mother lode only at the first vein that
+  was hidden. That this one is the richest, and that autumn shows the same veins, are only tested.
+- A trench gets 1/100 of the grains in the vein where you stand, or nothing from barren rock. Each day
+  of mining gets 1/10 of those that are left, with or without a trough. Both round down, and leave
+  every other vein as it was. No other work touches any vein.
+- All summer, the same washing of the same gravel never pays more than it did before, and nor does a
+  day's mining of the same vein.
 - Work costs the meals in the table above, and is done whenever the rules allow it and you have the
   food. Refused work changes nothing. With a meal left, you can always pan.
-- You dig and build only on your own claims, and have at most three claims and two troughs.
+- You dig and build only on your own claims, and have at most three claims, and two troughs and shafts
+  in all. You trench a site only once, sink a shaft only where your trench has struck a vein, and mine
+  only at your shaft.
 - A pan that looks rough is at most two steps below a vein. That's so because the game checks the
   distance for every pan. The mix of grains alone wouldn't ensure it.
 
 Those proofs are about the work itself, and what's recorded of it. That a line starts the work that
-it asks for, and that the record is put into the right words, are only tested.
+it asks for, which reason a refusal gives, and that the record is put into the right words, are only
+tested.
 
 The notebook:
 
@@ -76,16 +95,17 @@ The notebook:
 - It ends in `w` or `f` only if a pan there had that look. That relies on each pan's look fitting its
   grains, which is checked as the pan is recorded.
 
-The reading's number, the choice between worn and fine where there were both, and drawing each reading
-under its own site are only tested.
+The reading's number, the choice between worn and fine where there were both, drawing each reading
+under its own site, and the marks and the table of trenches are only tested.
 
 The secret:
 
 - You start in the same place, with the same supplies and an empty notebook, wherever the gold is.
-- No answer or refusal depends on anything hidden, apart from the grains that you've washed and how
-  they looked. Take two games with the same map, played the same way with the same finds so far. Any
-  line does the same work in both, and gets the same answer unless it washes different gold in them
-  (src/secrecy.stet).
+- No answer or refusal depends on anything hidden, apart from the grains that you've recovered, how
+  your pans looked and what your trenches found. Take two games with the same map, played the same way
+  with the same finds so far. Any line does the same work in both, and gets the same answer unless
+  that work finds different gold or rock in them (src/secrecy.stet). So nothing free or refused tells
+  you more than your work has.
 - No order is answered once autumn has been revealed.
 
 That the program prints nothing else is only tested. The river's number is no secret, so you can see
@@ -100,10 +120,14 @@ All of these hold whenever the code returns. Indexes and arithmetic are checked 
 - What the help says about ledges, bends and rapids.
 - The shape of the river, and where its veins may lie.
 - That sampling for a while beats both digging blind and sampling all summer, for simple players on
-  60 rivers.
+  60 rivers. They only wash gravel.
+- That autumn's yardstick, a shaft and a trough, pays its way and shares its days in the best way. It's
+  compared with a model on generated rivers.
 - Reading orders, and that mistakes and looking around are free. Every spelling of an order is tried
   at each turn of generated summers, and has to do just what that order does.
-- All that's printed. Over whole summers on generated rivers, each pan's grains, each dig's days and
-  total, and the pouch are compared with what left the gravel. Autumn's map, ledger and reckoning are
-  compared with the veins and the gravel. The map and the notes are compared with what the player has
-  done and been told. The other text is tested on examples.
+- All that's printed. Over whole summers on generated rivers, each pan's grains, each trench's gold,
+  the days and total of each dig and each spell of mining, and the pouch are compared with what left
+  the gravel and the veins, and no weight may be split from its unit. Autumn's map, ledger and
+  reckoning are compared with the veins and the gravel, and with a trench at every site. The map and
+  the notes are compared with what the player has done and been told. The other text is tested on
+  examples.

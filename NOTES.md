@@ -1,7 +1,11 @@
 # Notes
 
 ## Open questions about the spec
-None.
+- Should `undo` take back a pan, a dig, a trench or mining? The ticket says any work that cost meals,
+  but I'd get the meals back and still know what I'd found. I could pan and trench the whole river for
+  nothing, against rules 5 and 7. It would also wipe a rough pan off the map (rule 8), and put gold back
+  so that the same gravel or vein paid more again (rule 3). The ticket names none of those rules, so
+  they stand: after such work, `undo` says "There's nothing to undo."
 
 ## Rules that must always hold
 1. Gold lies only at a vein or downstream from one.
@@ -18,6 +22,9 @@ None.
 10. A short form of an order does just what the long form does, at the same cost.
 11. A trench strikes a vein exactly where autumn shows one.
 12. Working a vein changes no gravel and no other vein, and washing gravel changes no vein.
+13. Once an order has been taken back, the rest of the summer and autumn go exactly as if I had never
+    given it, except that there's nothing to undo until I've worked again.
+14. A refused `undo` changes nothing.
 
 ## Other rules that a player would notice
 - Provisions are the only clock. Summer ends with the last meal, on `home` or `quit`, or when the
@@ -25,6 +32,11 @@ None.
   no autumn. The way home is free, and nothing is saved.
 - A step, a pan or a stake takes half a day, a trench a day, and a trough or a shaft three days.
 - Work that needs more meals than are left is refused whole, and not done in part.
+- `undo` is free, and takes back my last piece of work if that was a walk, a stake, a trough or a shaft.
+  Free orders, mistakes and refused work since then don't count. It answers "You think better of it.",
+  and then what `look` would say. It has no short form, and takes no more words.
+- A pan, a dig, a trench or mining is final, even if it found nothing, and so is all the work before it.
+  So is work that eats the last meal.
 - A pan takes its gold out of the ground, and the player keeps it.
 - Repeated washings can tie, and a better tool can get more than a worse one did before it.
 - Stakes, troughs and shafts can't be moved. A shaft takes the nails of one trough, and both may stand

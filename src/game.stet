@@ -7,9 +7,14 @@ import ./narration
 import ./notebook
 import ./orders { Order }
 import ./river { River }
-import ./summer { Prospector, Summer, Work }
+import ./summer { Prospector, Summer, Work, tries_ground }
 
-pub type Game { seed: u32, summer: Summer, has_gone_home: Bool = false }
+pub type Game {
+  seed: u32,
+  summer: Summer,
+  undo_point: Summer? = none,  // The summer before the last work, if that can be taken back.
+  has_gone_home: Bool = false,
+}
 
 pub fn Game.new(seed: u32) -> Game { Game { seed, summer: Summer(seed) } }
 
@@ -24,6 +29,7 @@ fn Game.obey(edit self, order: Order) -> Text {
   match action_for(order, @summer.field.river, @summer.you) {
     :say(text) => text
     :work(work) => @work(work)
+    :undo => @undo()
     :go_home => {
       @has_gone_home = true
       "You load the mule and turn for home."
@@ -31,7 +37,7 @@ fn Game.obey(edit self, order: Order) -> Text {
   }
 }
 
-type Action = say(Text) | work(Work) | go_home
+type Action = say(Text) | work(Work) | undo | go_home
 
 // This is given only what the player knows, so that no order can be steered by hidden gold.
 fn action_for(order: Order, river: River, you: Prospector) -> Action {
@@ -58,6 +64,7 @@ fn action_for(order: Order, river: River, you: Prospector) -> Action {
     :map => :say(with_status(notebook.map(river, you), river, you))
     :notes => :say(notebook.notes(river, you))
     :help => :say(narration.help())
+    :undo => :undo
     :home => :go_home
   }
 }
@@ -69,9 +76,17 @@ fn least_panned(you: Prospector) -> Patch {
 }
 
 fn Game.work(edit self, work: Work) -> Text {
+  // The player can't forget what the ground showed, so taking that back would make it free.
+  undo_point: Summer? = if tries_ground(work) { none } else { @summer }
   @summer.perform(work) catch reason { return narration.refusal(reason, @summer.you) }
+  @undo_point = undo_point
   river = @summer.field.river
   with_status(narration.outcome(river, @summer.you, work), river, @summer.you)
+}
+
+fn Game.undo(edit self) -> Text {
+  @summer = @undo_point.take() else return "There's nothing to undo."
+  "You think better of it.\n{@look()}"
 }
 
 pub fn Game.look(self) -> Text { look_around(@summer.field.river, @summer.you) }

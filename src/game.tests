@@ -28,7 +28,20 @@ test "pans try each patch in turn" {
 test "mistakes, refusals and looking around cost nothing" {
   var game = Game(7)
   _ = game.answer(
-    each("dance", "dig", "build", "shaft", "mine", "go a1", "down", "look", "help", "map", "notes")
+    each(
+      "dance",
+      "dig",
+      "build",
+      "shaft",
+      "mine",
+      "go a1",
+      "down",
+      "look",
+      "help",
+      "map",
+      "notes",
+      "undo",
+    )
   )
   expect game == Game(7)
 }
@@ -76,6 +89,45 @@ test "worked-out gravel doesn't look rough far from a vein" {
 
   for _ in 0..pans { answer = game.answer("pan tail") }
   expect answer.contains("1 coarse grain, 4 flakes, 3 specks. In all, 96 mg.\nIt's worn")
+}
+
+test "undo takes back a walk, a stake, a trough or a shaft, past anything free or refused" {
+  var game = Game(7)
+  for line in ["f4", "stake", "trench"] { _ = game.answer(line) }
+  slip = each("b3", "down", "build", "shaft", "stake")
+  if slip == "stake" { _ = game.answer("down") }
+  before = game
+  _ = game.answer(slip)
+  expect game.summer != before.summer
+
+  for line in ["look", "map", "notes", "help", "dance", "undo 2", "dig 50", "mine 50"] {
+    _ = game.answer(line)
+  }
+
+  expect game.answer("undo") == "You think better of it.\n{before.look()}"
+  expect game == Game { ..before, undo_point: none }
+  expect game.answer("undo") == "There's nothing to undo."
+}
+
+test "work that tries the ground is final, whatever it finds, and so is the work before it" {
+  (before, work, found) = each(
+    ("f4", "pan", "It's rough"),
+    ("a2", "pan", "fine as flour"),
+    ("b3", "pan", "No color"),
+    ("f4", "trench", "the mother lode!"),
+    ("f3", "trench", "Barren rock"),
+    ("f4 stake", "dig 5", "by hand"),
+    ("f4 stake build", "dig", "through the trough"),
+    ("b3 stake", "dig", "nothing to be had"),
+    ("f4 trench stake shaft", "mine", "from the ore"),
+  )
+  var game = Game(7)
+  for line in before.words() { _ = game.answer(line) }
+  expect game.answer(work).contains(found)
+
+  worked = game
+  expect game.answer("undo") == "There's nothing to undo."
+  expect game == worked
 }
 
 // Generated orders seldom stake before they dig, find a vein or last a summer. These mostly do.
@@ -537,6 +589,7 @@ fn spellings(river: River, site: SiteId) -> List<(Order, Text)> {
     (:map, "map, m"),
     (:notes, "notes, n, notebook"),
     (:help, "help, ?"),
+    (:undo, "undo"),
     (:home, "home, quit, go home"),
   ]
 }

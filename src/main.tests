@@ -12,6 +12,17 @@ test "a summer ends by going home, by eating the last meal, or with the input" w
   })
 }
 
+test "the last meal ends the summer before it can be undone" with scenarios {
+  lines = "go a5\nstake\nbuild\ndig 44\ngo a2\nundo\ngo a1\n"
+  with_game(() => {
+    ran = run_command("--seed 0", input: "{lines}undo\n")
+    expect ran == run_command("--seed 0", input: lines)
+    expect ran.stdout.contains("[Day 52 | at A2 | 1 meal |")
+    expect ran.stdout.count("You think better of it.") == 1
+    expect ran.stdout.contains("It's time to go home.\n\nAUTUMN\n")
+  })
+}
+
 test "nothing is printed but the opening, the answers and the ending" with scenarios {
   lines: List<Str> = ["f4", "pan", "dig", "stake", "dig 2", "dance", "map", "home"]
   var game = Game(7)

@@ -53,6 +53,7 @@ pub fn help() -> Text {
     mine, mine 5     work your shaft for some days       {heavy_day_meals} meals a day
     map, notes       open your field notebook            free
     look, help       look around, or read this again     free
+    undo             take back your last piece of work   free
     home             end the summer                      free
 
     Gold only travels downstream, so at a fork, try both branches. A rough pan

@@ -18,6 +18,7 @@ pub type Order =
   | map
   | notes
   | help
+  | undo
   | home
 
 pub table Mistake | advice: Str {
@@ -50,6 +51,7 @@ pub fn read(line: Str, river: River) -> Order {
     ["map" | "m"] => :map
     ["notes" | "notebook" | "n"] => :notes
     ["help" | "?"] => :help
+    ["undo"] => :undo
     [label] => :go(river.find(label) else fail Mistake.unknown)
     else => fail Mistake.unknown
   }

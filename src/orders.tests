@@ -22,11 +22,12 @@ test order {
   "build shaft" => :shaft
   "mine"        => :mine(1)
   "mine 12"     => :mine(12)
+  "Undo"        => :undo
   "go home"     => :home
 }
 
 test "a mistake gets advice about that order" {
-  expect order(each("dance", "Z9", "stake A2", "dig 1 2", "mine 2 days")) fails :unknown
+  expect order(each("dance", "Z9", "stake A2", "dig 1 2", "mine 2 days", "undo 2")) fails :unknown
   expect order(each("go", "go Z9", "go A0", "go A1 A2")) fails :bad_site
   expect order("pan 3") fails :bad_patch
   expect order(each("dig 0", "dig -1", "dig 1.5", "dig 99999999999999999999")) fails :bad_dig_days

@@ -308,6 +308,7 @@ test "the help lists the orders for a vein, and says how to find one" {
     mine, mine 5     work your shaft for some days       3 meals a day
     map, notes       open your field notebook            free
     look, help       look around, or read this again     free
+    undo             take back your last piece of work   free
     home             end the summer                      free
 
     Gold only travels downstream, so at a fork, try both branches. A rough pan

@@ -12,6 +12,12 @@ pub type Days = Int where it >= 1
 
 pub type Work = walk(SiteId) | pan(Patch) | stake | build | dig(Days) | trench | shaft | mine(Days)
 
+// Whether this work shows what's hidden in the gravel or the rock, even if that's nothing.
+pub table tries_ground(work: Work) -> Bool {
+  :pan(_) or :dig(_) or :trench or :mine(_) => true
+  :walk(_) or :stake or :build or :shaft    => false
+}
+
 pub type Refusal =
   | already_here
   | already_staked

@@ -267,6 +267,38 @@ test "all summer, the player is told just what left the gravel and the veins" (
   expect not game.ending().lines().any(starts_with_unit)
 }
 
+// The model never undoes. It starts again in spring, and gives only the orders that were kept.
+test "a summer with slips taken back goes as it would have without them" (seed: u32, whim: u32) {
+  spring = Game(seed)
+  var game = copy spring, model = copy spring, rng = random.new(whim)
+  var kept = List<Text>(), slip_at: Size? = none
+  while not game.is_over() {
+    if rng.below(3) > 0 {
+      line = likely_line(game.summer, edit rng)
+      meals = model.summer.you.meals
+      expect game.answer(line) == model.answer(line)
+      if model.summer.you.meals < meals {
+        is_final = line.words().first() is some("pan" | "dig" | "trench" | "mine")
+        slip_at = if is_final { none } else { kept.size }
+      }
+
+      kept.push(line)
+    } else if slip_at.take() is some(at) {
+      kept.truncate(at)
+      model = copy spring
+      for line in kept { _ = model.answer(line) }
+      expect game.answer("undo") == "You think better of it.\n{model.answer("look")}"
+    } else {
+      before = game
+      expect game.answer("undo") == "There's nothing to undo." and game == before
+    }
+
+    expect game.summer == model.summer
+  }
+
+  expect game.ending() == model.ending()
+}
+
 test "the status line counts the days, and what's left on the mule" {
   expect last_answer(["f4", "pan", "stake", "build", "dig 10"])
     .ends_with("[Day 19 | at F4 | 100 meals | 2 stakes | nails for 1 trough | pouch 258.9 g]")

@@ -31,6 +31,11 @@ done | "$PROGRAM" --seed 7 > out
 grep -q '^A9 *lesser vein *2\.2 g *-$' out
 grep -q '^You take home' out
 
+# With undo, there's no limit to the work in a summer. None of it shows in autumn.
+yes "$(printf 'go f4\nundo')" | head -n 20000 | "$PROGRAM" --seed 7 > out
+test "$(grep -c '^You think better of it' out)" = 10000
+test "$(sed -n '/^AUTUMN/,$p' out)" = "$(sed -n '/^AUTUMN/,$p' first)"
+
 # A line of ten megabytes is just another mistake.
 { head -c 10000000 /dev/zero | tr '\0' x; printf '\npan\n'; } | "$PROGRAM" > out
 grep -q 'no order I know' out

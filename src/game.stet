@@ -1,5 +1,5 @@
 // Answers each line that the player types. It uses no ports.
-part secrecy
+part secrecy, undoing
 
 import ./autumn
 import ./deposit { Patch }
@@ -14,6 +14,17 @@ pub type Game {
   summer: Summer,
   undo_point: Summer? = none,  // The summer before the last work, if that can be taken back.
   has_gone_home: Bool = false,
+}
+  claim if @undo_point is some(earlier) { has_same_gold(earlier, @summer) }
+  claim if @undo_point is some(earlier) { earlier.you.meals > @summer.you.meals }
+
+// Whether the ground, the pouch and the record of every pan, dig, trench and mining are the same.
+spec fn has_same_gold(one: Summer, other: Summer) -> Bool {
+  one.field == other.field
+    and one.you.samples == other.you.samples
+    and one.you.diggings == other.you.diggings
+    and one.you.trenches == other.you.trenches
+    and one.you.minings == other.you.minings
 }
 
 pub fn Game.new(seed: u32) -> Game { Game { seed, summer: Summer(seed) } }
@@ -76,6 +87,15 @@ fn least_panned(you: Prospector) -> Patch {
 }
 
 fn Game.work(edit self, work: Work) -> Text {
+  claim self == old self or @summer.you.meals < old @summer.you.meals
+  claim if @summer.you.meals < old @summer.you.meals {
+    if work is :walk(_) | :stake | :build | :shaft {
+      @undo_point == old @summer
+    } else {
+      @undo_point is none
+    }
+  }
+
   // The player can't forget what the ground showed, so taking that back would make it free.
   undo_point: Summer? = if tries_ground(work) { none } else { @summer }
   @summer.perform(work) catch reason { return narration.refusal(reason, @summer.you) }
@@ -85,6 +105,13 @@ fn Game.work(edit self, work: Work) -> Text {
 }
 
 fn Game.undo(edit self) -> Text {
+  // No gold goes back in the ground, and nothing that the player has found is struck out.
+  claim has_same_gold(@summer, old @summer)
+
+  // It goes back one piece of work, and no further. If it's refused, nothing changes.
+  claim if old @undo_point is some(earlier) { @summer == earlier } else { self == old self }
+  claim @undo_point is none
+
   @summer = @undo_point.take() else return "There's nothing to undo."
   "You think better of it.\n{@look()}"
 }

@@ -1,11 +1,14 @@
 // The proof that no answer gives away gold that the player's work hasn't found. Nothing calls it.
 part of game
 
+spec fn Game.you_after_undo(self) -> Prospector? { (try @undo_point).you }
+
 // Whether two games agree on the lie of the land and all that the player has and knows. Their
 // seeds, veins and gravel may differ in any way.
 spec fn Game.seems_like(self, other: Game) -> Bool {
   @summer.field.river == other.summer.field.river
     and @summer.you == other.summer.you
+    and @you_after_undo() == other.you_after_undo()
     and @has_gone_home == other.has_gone_home
 }
 

@@ -26,7 +26,11 @@ Type one order on each line. The map needs a terminal with UTF-8 and 80 columns.
 | `mine`, `mine 5` | Takes 1/10 of what's left in your shaft's vein each day | 3 a day |
 | `map`, `notes` | Opens the field notebook | |
 | `look`, `help` | Describes the site, or the orders | |
+| `undo` | Takes back your last piece of work, if it was a walk, a stake, a trough or a shaft | |
 | `home` | Ends the summer | |
+
+`undo` goes back one piece of work only. A pan, a trench, a dig or mining can't be taken back, since
+you'd still know what it found.
 
 A rough pan proves that a vein is within two steps, but its absence proves nothing: even a vein
 needn't pan rough. Slow bends can be rich far from any vein, and rapids hold the least. A blank pan
@@ -87,11 +91,23 @@ Those proofs are about the work itself, and what's recorded of it. That a line s
 it asks for, which reason a refusal gives, and that the record is put into the right words, are only
 tested.
 
+Taking back a slip (src/undoing.stet):
+
+- After a walk, a stake, a trough or a shaft, `undo` leaves the game just as it was before that order,
+  with nothing more to undo. After any other work, it changes nothing.
+- Any other line that costs no meals leaves both the summer and what `undo` would do as they were.
+- Once an order has been taken back, every order but `undo` gets the answer that it would have got
+  without the slip, and autumn is the same. From your next work on, the two games are one.
+- `undo` never changes the gravel, the veins, the pouch or the record of what you've found. With
+  nothing to take back, it changes nothing at all.
+
+Its words, and that the last meal ends the summer before you can undo it, are only tested.
+
 The notebook:
 
 - `map` and `notes` are drawn from your whole record, and opening them changes nothing.
 - The reading that the map gives a site ends in `r` exactly when a pan there has looked rough. No work
-  drops or changes a recorded pan, so that lasts all summer.
+  or `undo` drops or changes a recorded pan, so that lasts all summer.
 - It ends in `w` or `f` only if a pan there had that look. That relies on each pan's look fitting its
   grains, which is checked as the pan is recorded.
 
@@ -125,6 +141,7 @@ All of these hold whenever the code returns. Indexes and arithmetic are checked 
   compared with a model on generated rivers.
 - Reading orders, and that mistakes and looking around are free. Every spelling of an order is tried
   at each turn of generated summers, and has to do just what that order does.
+- Whole generated summers with slips taken back, against the same summers replayed without them.
 - All that's printed. Over whole summers on generated rivers, each pan's grains, each trench's gold,
   the days and total of each dig and each spell of mining, and the pouch are compared with what left
   the gravel and the veins, and no weight may be split from its unit. Autumn's map, ledger and

@@ -95,7 +95,7 @@ Taking back a slip (src/undoing.stet):
 
 - After a walk, a stake, a trough or a shaft, `undo` leaves the game just as it was before that order,
   with nothing more to undo. After any other work, it changes nothing.
-- Any other line that costs no meals leaves both the summer and what `undo` would do as they were.
+- Apart from `undo`, a line that costs no meals changes neither the summer nor what `undo` would do.
 - Once an order has been taken back, every order but `undo` gets the answer that it would have got
   without the slip, and autumn is the same. From your next work on, the two games are one.
 - `undo` never changes the gravel, the veins, the pouch or the record of what you've found. With

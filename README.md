@@ -55,11 +55,16 @@ To watch a short season:
 
 ## What's proved
 
+The proofs are about what an order does, and what the game records of it. That the line you type starts
+the order that you meant, which reason a refusal gives, and that the right words and numbers are
+printed, are only tested. The proofs don't rule out a crash: indexes and arithmetic are checked as the
+game runs.
+
 The river:
 
 - Gold lies only at a vein or downstream from one.
 - The floods neither make nor lose gold. What they leave at the sites and carry to the sea weighs just
-  what the veins shed, however the trails meet. How much each site's deposit gets is only tested.
+  what the veins shed. That each site's gravel gets the right part of it is only tested.
 - A vein's store is the weight that it shed in a hundred floods, all in coarse grains. No site has two
   veins.
 
@@ -72,13 +77,14 @@ The work:
 - A pan gets 1/100 of one patch where you stand, and leaves every other patch on the river as it was.
   Each day of a dig gets 1/25 of the site's three patches, or 1/8 if your trough is there, and touches
   no other site. Shares are rounded down for each size of grain. No other work touches any gravel.
-- A trench finds a vein exactly where there is one, and the mother lode only at the first vein that
-  was hidden. That this one is the richest, and that autumn shows the same veins, are only tested.
+- A trench finds a vein exactly where there is one, and tells the mother lode from the lesser veins.
+  That the mother lode is the richest, and that autumn shows the same veins, are only tested.
 - A trench gets 1/100 of the grains in the vein where you stand, or nothing from barren rock. Each day
   of mining gets 1/10 of those that are left, with or without a trough. Both round down, and leave
   every other vein as it was. No other work touches any vein.
-- All summer, the same washing of the same gravel never pays more than it did before, and nor does a
-  day's mining of the same vein.
+- Panning the same patch again never pays more than it did before. Nor does a day's digging of the
+  same site with the same tool, or a day's mining of the same vein. A plain `pan` moves on to another
+  patch, which may pay more.
 - Work costs the meals in the table above, and is done whenever the rules allow it and you have the
   food. Refused work changes nothing. With a meal left, you can always pan.
 - You dig and build only on your own claims, and have at most three claims, and two troughs and shafts
@@ -87,47 +93,40 @@ The work:
 - A pan that looks rough is at most two steps below a vein. That's so because the game checks the
   distance for every pan. The mix of grains alone wouldn't ensure it.
 
-Those proofs are about the work itself, and what's recorded of it. That a line starts the work that
-it asks for, which reason a refusal gives, and that the record is put into the right words, are only
-tested.
-
 Taking back a slip (src/undoing.stet):
 
 - After a walk, a stake, a trough or a shaft, `undo` leaves the game just as it was before that order,
   with nothing more to undo. After any other work, it changes nothing.
-- Apart from `undo`, a line that costs no meals changes neither the summer nor what `undo` would do.
-- Once an order has been taken back, every order but `undo` gets the answer that it would have got
-  without the slip, and autumn is the same. From your next work on, the two games are one.
+- Apart from `undo`, a line that costs no meals leaves you and the river as they were, and doesn't
+  change what `undo` would take back. That `home` is the only one to end the summer is only tested.
+- Once an order has been taken back, later answers and autumn are just what they'd have been without
+  the slip, except that there's nothing to undo until you've worked again.
 - `undo` never changes the gravel, the veins, the pouch or the record of what you've found. With
   nothing to take back, it changes nothing at all.
 
-Its words, and that the last meal ends the summer before you can undo it, are only tested.
+Work that eats the last meal ends the summer before you can undo it. That's only tested.
 
 The notebook:
 
-- `map` and `notes` are drawn from your whole record, and opening them changes nothing.
-- The reading that the map gives a site ends in `r` exactly when a pan there has looked rough. No work
-  or `undo` drops or changes a recorded pan, so that lasts all summer.
+- Opening `map` or `notes` changes nothing.
+- A site's reading on the map, such as `336r`, ends in `r` exactly when a pan there has looked rough.
+  No work or `undo` drops or changes a recorded pan, so that lasts all summer.
 - It ends in `w` or `f` only if a pan there had that look. That relies on each pan's look fitting its
   grains, which is checked as the pan is recorded.
 
-The reading's number, the choice between worn and fine where there were both, drawing each reading
-under its own site, and the marks and the table of trenches are only tested.
+The rest of what the notebook shows is only tested: both tables in `notes`, the map's numbers and
+marks, its choice between worn and fine where there were both, and which site a reading is drawn under.
 
 The secret:
 
 - You start in the same place, with the same supplies and an empty notebook, wherever the gold is.
 - No answer or refusal depends on anything hidden, apart from the grains that you've recovered, how
-  your pans looked and what your trenches found. Take two games with the same map, played the same way
-  with the same finds so far. Any line does the same work in both, and gets the same answer unless
-  that work finds different gold or rock in them (src/secrecy.stet). So nothing free or refused tells
-  you more than your work has.
+  your pans looked and what your trenches found. Hidden gold never decides what work a line does.
+  So nothing free or refused tells you more than the river's map and your work have (src/secrecy.stet).
 - No order is answered once autumn has been revealed.
 
 That the program prints nothing else is only tested. The river's number is no secret, so you can see
 its autumn by playing it twice.
-
-All of these hold whenever the code returns. Indexes and arithmetic are checked at run time.
 
 ## What's only tested
 

@@ -399,6 +399,59 @@ test "a shaft is undone after free orders, a mistake and refused work" {
   expect told.contains("You take home 86.2 g of gold.")
 }
 
+const undo_refused = """
+  There's nothing to undo. You can take back only your last piece of work, and
+  never a pan, a trench, a dig or mining.
+  """
+
+test "a pan makes a wrong turn final, and the help and the refusal both say so" {
+  told = season(0, "help, go a5, go b3, p, undo, look, home")
+  expect told.contains("\nundo             take back a slip, as told below     free\n")
+  expect told.contains("""
+    Undo takes back your last piece of work, if it was a walk, a stake, a trough
+    or a shaft. A pan, a trench, a dig or mining is final, as is all before it.
+    """)
+
+  status = "[Day 6 | at B3 | 139 meals | 3 stakes | nails for 2 troughs | pouch 0 mg]"
+  expect told.contains("{status}\n\n{undo_refused}\n\nB3, on the Bear.")
+  expect told.contains("{status}\n\nYou load the mule")
+}
+
+test "a dig of 40 days is final, though it found nothing" {
+  expect season(7, "go b1, stake, dig 40, undo, notes, home").contains("""
+    [Day 42 | at B1 | 27 meals | 2 stakes | nails for 2 troughs | pouch 0 mg]
+
+    {undo_refused}
+
+    The latest pan from each patch:
+    Site  Ground      Head  Middle  Tail  Dug
+    B1+   gravel bar  -     -       -     0 mg
+    """)
+}
+
+test "trenches and mining are final, and stay in the notes" {
+  told = season(7, "go f3, trench, undo, up, trench, undo, stake, shaft, mine 2, undo, notes, home")
+  for pouch in ["0 mg", "4.0 g", "81.1 g"] {
+    expect told.contains("pouch {pouch}]\n\n{undo_refused}\n\n")
+  }
+
+  expect told.contains("""
+    F3    barren rock  -       -
+    F4+   mother lode  4.0 g   77.0 g
+    """)
+  expect told.contains("You take home 81.1 g of gold.")
+}
+
+test "undo is refused in the same words before any work, and after another undo" {
+  told = season(7, "undo, pan, u, undo, undo, u, u, undo, undo, help, home")
+  expect told.starts_with("{undo_refused}\n\nYou swirl")
+  for place in ["A1 | 149", "A2 | 148"] {
+    expect told.contains(
+      "at {place} meals | 3 stakes | nails for 2 troughs | pouch 62 mg]\n\n{undo_refused}\n\n"
+    )
+  }
+}
+
 test "the help lists the orders for a vein, and says how to find one" {
   expect narration.help() == """
     go B2, up, down  walk the banks                      1 meal a step

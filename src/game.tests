@@ -299,6 +299,66 @@ test "a summer with slips taken back goes as it would have without them" (seed: 
   expect game.ending() == model.ending()
 }
 
+// What the player's advice calls each kind of work.
+table name_of(work: Work) -> Str {
+  :walk(_) => "a walk"
+  :pan(_)  => "a pan"
+  :stake   => "a stake"
+  :build   => "a trough"
+  :dig(_)  => "a dig"
+  :trench  => "a trench"
+  :shaft   => "a shaft"
+  :mine(_) => "mining"
+}
+
+fn sentences(text: Str) -> List<Text> {
+  text.lower_ascii().replace("\n", " ").split('.').map(sentence => "{sentence}")
+}
+
+// An offer to take back work covers every kind, unless its own sentence says which.
+fn offers_undo(text: Str, work: Work) -> Bool {
+  sentences(text).any(sentence => {
+    offer = sentence.cut_text("your last piece of work").1 else return false
+    if offer.cut_text("if it was").1 is some(kinds) { return kinds.contains(name_of(work)) }
+    not (offer.cut_text("never").1 is some(kinds) and kinds.contains(name_of(work)))
+  })
+}
+
+fn calls_final(text: Str, work: Work) -> Bool {
+  sentences(text)
+    .any(sentence => sentence.contains("is final") and sentence.contains(name_of(work)))
+}
+
+test "all summer, undo takes back just the work that the help and the refusal offer to" (
+  seed: u32,
+  whim: u32,
+) {
+  var game = Game(seed), rng = random.new(whim)
+  river = game.summer.field.river
+  help = game.answer("help")
+  refusal = game.answer("undo")
+  loop {
+    before = game.summer
+    order = orders.read(likely_line(before, edit rng), river)
+    _ = game.obey(order)
+    if game.is_over() { break }
+    :work(work) = action_for(order, river, before.you) else continue
+    if game.summer == before { continue }
+
+    var undone = copy game
+    answer = undone.answer("undo")
+    is_taken_back = undone.summer == before
+    expect offers_undo(help, work) == is_taken_back
+    expect offers_undo(refusal, work) == is_taken_back
+    expect calls_final(help, work) == not is_taken_back
+    if is_taken_back {
+      expect undone.answer("undo") == refusal
+    } else {
+      expect answer == refusal and undone == game
+    }
+  }
+}
+
 test "the status line counts the days, and what's left on the mule" {
   expect last_answer(["f4", "pan", "stake", "build", "dig 10"])
     .ends_with("[Day 19 | at F4 | 100 meals | 2 stakes | nails for 1 trough | pouch 258.9 g]")

@@ -1,11 +1,10 @@
 # Notes
 
 ## Open questions about the spec
-- Should `undo` take back a pan, a dig, a trench or mining? The ticket says any work that cost meals,
-  but I'd get the meals back and still know what I'd found. I could pan and trench the whole river for
-  nothing, against rules 5 and 7. It would also wipe a rough pan off the map (rule 8), and put gold back
-  so that the same gravel or vein paid more again (rule 3). The ticket names none of those rules, so
-  they stand: after such work, `undo` says "There's nothing to undo."
+- Should the help name two more limits of `undo`? It says that undo takes back my last piece of work
+  "if it was a walk, a stake, a trough or a shaft". But such work ends the summer at once if it eats
+  the last meal, and a second `undo` doesn't reach the walk before. Read strictly, both go against
+  rule 15. The owner's cases fix the words and both limits, so they all stand.
 
 ## Rules that must always hold
 1. Gold lies only at a vein or downstream from one.
@@ -25,6 +24,7 @@
 13. Once an order has been taken back, the rest of the summer and autumn go exactly as if I had never
     given it, except that there's nothing to undo until I've worked again.
 14. A refused `undo` changes nothing.
+15. The help and the refusal promise no more than `undo` does.
 
 ## Other rules that a player would notice
 - Provisions are the only clock. Summer ends with the last meal, on `home` or `quit`, or when the
@@ -37,6 +37,8 @@
   and then what `look` would say. It has no short form, and takes no more words.
 - A pan, a dig, a trench or mining is final, even if it found nothing, and so is all the work before it.
   So is work that eats the last meal.
+- Every refused `undo` gets the same two lines, whatever the reason: "There's nothing to undo. You can
+  take back only your last piece of work, and never a pan, a trench, a dig or mining."
 - A pan takes its gold out of the ground, and the player keeps it.
 - Repeated washings can tie, and a better tool can get more than a worse one did before it.
 - Stakes, troughs and shafts can't be moved. A shaft takes the nails of one trough, and both may stand

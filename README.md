@@ -29,8 +29,8 @@ Type one order on each line. The map needs a terminal with UTF-8 and 80 columns.
 | `undo` | Takes back your last piece of work, if it was a walk, a stake, a trough or a shaft | |
 | `home` | Ends the summer | |
 
-`undo` goes back one piece of work only. A pan, a trench, a dig or mining can't be taken back, since
-you'd still know what it found.
+`undo` goes back one piece of work only. A pan, a trench, a dig or mining is final, since you'd still
+know what it found, and so is all the work before it.
 
 A rough pan proves that a vein is within two steps, but its absence proves nothing: even a vein
 needn't pan rough. Slow bends can be rich far from any vein, and rapids hold the least. A blank pan
@@ -141,6 +141,9 @@ its autumn by playing it twice.
 - Reading orders, and that mistakes and looking around are free. Every spelling of an order is tried
   at each turn of generated summers, and has to do just what that order does.
 - Whole generated summers with slips taken back, against the same summers replayed without them.
+- That the help and a refused `undo` offer to take back just the kinds of work that `undo` does, and
+  that the help calls the rest final. It's tried after all work in generated summers, but for the last
+  meal's.
 - All that's printed. Over whole summers on generated rivers, each pan's grains, each trench's gold,
   the days and total of each dig and each spell of mining, and the pouch are compared with what left
   the gravel and the veins, and no weight may be split from its unit. Autumn's map, ledger and

@@ -112,7 +112,7 @@ fn Game.undo(edit self) -> Text {
   claim if old @undo_point is some(earlier) { @summer == earlier } else { self == old self }
   claim @undo_point is none
 
-  @summer = @undo_point.take() else return "There's nothing to undo."
+  @summer = @undo_point.take() else return narration.nothing_to_undo
   "You think better of it.\n{@look()}"
 }
 

@@ -106,7 +106,7 @@ test "undo takes back a walk, a stake, a trough or a shaft, past anything free o
 
   expect game.answer("undo") == "You think better of it.\n{before.look()}"
   expect game == Game { ..before, undo_point: none }
-  expect game.answer("undo") == "There's nothing to undo."
+  expect game.answer("undo") == narration.nothing_to_undo
 }
 
 test "work that tries the ground is final, whatever it finds, and so is the work before it" {
@@ -126,7 +126,7 @@ test "work that tries the ground is final, whatever it finds, and so is the work
   expect game.answer(work).contains(found)
 
   worked = game
-  expect game.answer("undo") == "There's nothing to undo."
+  expect game.answer("undo") == narration.nothing_to_undo
   expect game == worked
 }
 
@@ -290,7 +290,7 @@ test "a summer with slips taken back goes as it would have without them" (seed: 
       expect game.answer("undo") == "You think better of it.\n{model.answer("look")}"
     } else {
       before = game
-      expect game.answer("undo") == "There's nothing to undo." and game == before
+      expect game.answer("undo") == narration.nothing_to_undo and game == before
     }
 
     expect game.summer == model.summer

@@ -53,7 +53,7 @@ pub fn help() -> Text {
     mine, mine 5     work your shaft for some days       {heavy_day_meals} meals a day
     map, notes       open your field notebook            free
     look, help       look around, or read this again     free
-    undo             take back your last piece of work   free
+    undo             take back a slip, as told below     free
     home             end the summer                      free
 
     Gold only travels downstream, so at a fork, try both branches. A rough pan
@@ -64,6 +64,9 @@ pub fn help() -> Text {
 
     Follow rough pans upstream, and cut a trench to be sure of a vein. A vein has
     gold of its own, the mother lode most of all. A shaft takes a trough's nails.
+
+    Undo takes back your last piece of work, if it was a walk, a stake, a trough
+    or a shaft. A pan, a trench, a dig or mining is final, as is all before it.
     """
 }
 
@@ -217,6 +220,11 @@ pub fn refusal(reason: Refusal, you: Prospector) -> Text {
     }
   }
 }
+
+pub const nothing_to_undo = """
+  There's nothing to undo. You can take back only your last piece of work, and
+  never a pan, a trench, a dig or mining.
+  """
 
 test weight {
   0         => "0 mg"

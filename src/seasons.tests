@@ -312,21 +312,26 @@ test "a wrong turn is undone after a look at the map" {
   expect told.contains("You take home 562 mg of gold.")
 }
 
+const undo_refused = """
+  There's nothing to undo. You can take back only your last piece of work, and
+  never a pan, a trench, a dig or mining.
+  """
+
 // The lines that give the player's status, or turn an undo down.
 fn gist(told: Str) -> Text {
   told.lines()
-    .filter(line => ["[Day ", "There's", "That's"].any(start => line.starts_with(start)))
+    .filter(line => ["[Day ", "There's", "never", "That's"].any(start => line.starts_with(start)))
     .join("\n")
 }
 
 test "undo goes back one piece of work, in either case and with no more words" {
   told = season(7, "undo, u, u, undo, undo, u, undo 2, UNDO, go f4, down, Undo, help, home")
   expect gist(told) == """
-    There's nothing to undo.
+    {undo_refused}
     [Day 1 | at A2 | 149 meals | 3 stakes | nails for 2 troughs | pouch 0 mg]
     [Day 2 | at A3 | 148 meals | 3 stakes | nails for 2 troughs | pouch 0 mg]
     [Day 1 | at A2 | 149 meals | 3 stakes | nails for 2 troughs | pouch 0 mg]
-    There's nothing to undo.
+    {undo_refused}
     [Day 2 | at A3 | 148 meals | 3 stakes | nails for 2 troughs | pouch 0 mg]
     That's no order I know. Type help for the list.
     [Day 1 | at A2 | 149 meals | 3 stakes | nails for 2 troughs | pouch 0 mg]
@@ -399,11 +404,6 @@ test "a shaft is undone after free orders, a mistake and refused work" {
   expect told.contains("You take home 86.2 g of gold.")
 }
 
-const undo_refused = """
-  There's nothing to undo. You can take back only your last piece of work, and
-  never a pan, a trench, a dig or mining.
-  """
-
 test "a pan makes a wrong turn final, and the help and the refusal both say so" {
   told = season(0, "help, go a5, go b3, p, undo, look, home")
   expect told.contains("\nundo             take back a slip, as told below     free\n")
@@ -464,7 +464,7 @@ test "the help lists the orders for a vein, and says how to find one" {
     mine, mine 5     work your shaft for some days       3 meals a day
     map, notes       open your field notebook            free
     look, help       look around, or read this again     free
-    undo             take back your last piece of work   free
+    undo             take back a slip, as told below     free
     home             end the summer                      free
 
     Gold only travels downstream, so at a fork, try both branches. A rough pan
@@ -475,5 +475,8 @@ test "the help lists the orders for a vein, and says how to find one" {
 
     Follow rough pans upstream, and cut a trench to be sure of a vein. A vein has
     gold of its own, the mother lode most of all. A shaft takes a trough's nails.
+
+    Undo takes back your last piece of work, if it was a walk, a stake, a trough
+    or a shaft. A pan, a trench, a dig or mining is final, as is all before it.
     """
 }

@@ -452,6 +452,17 @@ test "undo is refused in the same words before any work, and after another undo"
   }
 }
 
+test "three blank pans can hide a vein, and the help warns of it" {
+  told = season(12, "go a9, pan, pan, pan, ?, trench, map, notes, home")
+  expect told.count("No color.") == 3
+  expect told.contains("and strike a lesser vein!\nYou pick 950 mg out of the quartz.")
+  expect told.contains("\nA9    rapids  no color  no color  no color  -\n")
+  expect told.contains("""
+    gold of its own, the mother lode most of all. A shaft takes a trough's nails.
+    A pan can show no color even at a vein, most often in rapids.
+    """)
+}
+
 test "the help lists the orders for a vein, and says how to find one" {
   expect narration.help() == """
     go B2, up, down  walk the banks                      1 meal a step

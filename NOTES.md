@@ -59,7 +59,8 @@
   `claim`, `stake claim`, `build trough`, `build shaft`, `notebook` and `?` are understood too.
 - A pan looks rough if half of its weight is coarse and a vein is at most two steps upstream.
   Otherwise it's fine if a quarter of its weight is specks, or else worn.
-- A vein needn't pan rough, since gold from further up can swamp its own.
+- A vein needn't pan rough, since gold from further up can swamp its own. It needn't show any color
+  either, and the help warns of that.
 - The map marks a site rough if any pan there was. Otherwise it takes the site's pans together, and
   calls them fine if a quarter of their weight is specks, or else worn.
 - A plain `pan` tries the patch that has been panned least.

@@ -132,7 +132,7 @@ its autumn by playing it twice.
 
 - That each site holds the sum of what the veins above it left there, that gold gets finer with
   distance, that rough pans tend to mark rich gravel, and that far bends are often rich.
-- What the help says about ledges, bends and rapids.
+- What the help says about ledges, bends and rapids, and about blank pans at a vein.
 - The shape of the river, and where its veins may lie.
 - That sampling for a while beats both digging blind and sampling all summer, for simple players on
   60 rivers. They only wash gravel.

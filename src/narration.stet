@@ -64,6 +64,7 @@ pub fn help() -> Text {
 
     Follow rough pans upstream, and cut a trench to be sure of a vein. A vein has
     gold of its own, the mother lode most of all. A shaft takes a trough's nails.
+    A pan can show no color even at a vein, most often in rapids.
 
     Undo takes back your last piece of work, if it was a walk, a stake, a trough
     or a shaft. A pan, a trench, a dig or mining is final, as is all before it.

@@ -25,6 +25,7 @@
     given it, except that there's nothing to undo until I've worked again.
 14. A refused `undo` changes nothing.
 15. The help and the refusal promise no more than `undo` does.
+16. Over many rivers, hunting for veins by my pans pays clearly better than trenching blind.
 
 ## Other rules that a player would notice
 - Provisions are the only clock. Summer ends with the last meal, on `home` or `quit`, or when the

@@ -136,6 +136,11 @@ its autumn by playing it twice.
 - The shape of the river, and where its veins may lie.
 - That sampling for a while beats both digging blind and sampling all summer, for simple players on
   60 rivers. They only wash gravel.
+- That pans help to find a vein (src/hunting.tests). On rivers 0 to 299, a player who trenches where
+  its pans are rough averages **80%** of autumn's yardstick, and one who never pans averages **61%**.
+  Both keep to the hills, four or more steps from the mouth, hold out for the mother lode until they've
+  eaten 90 meals, and then work their best vein in the same way. The first has to average a quarter more
+  than the second, and falls short if its pans are all blank, or are shuffled among the sites.
 - That autumn's yardstick, a shaft and a trough, pays its way and shares its days in the best way. It's
   compared with a model on generated rivers.
 - Reading orders, and that mistakes and looking around are free. Every spelling of an order is tried

@@ -1,11 +1,5 @@
 # Notes
 
-## Open questions about the spec
-- Should the help name two more limits of `undo`? It says that undo takes back my last piece of work
-  "if it was a walk, a stake, a trough or a shaft". But such work ends the summer at once if it eats
-  the last meal, and a second `undo` doesn't reach the walk before. Read strictly, both go against
-  rule 15. The owner's cases fix the words and both limits, so they all stand.
-
 ## Rules that must always hold
 1. Gold lies only at a vein or downstream from one.
 2. Every grain in my pouch came out of gravel or a vein, which is poorer by just that much.
@@ -24,7 +18,8 @@
 13. Once an order has been taken back, the rest of the summer and autumn go exactly as if I had never
     given it, except that there's nothing to undo until I've worked again.
 14. A refused `undo` changes nothing.
-15. The help and the refusal promise no more than `undo` does.
+15. The help and the refusal promise no more than `undo` does, apart from two limits that README.md
+    gives: work that eats the last meal ends the summer, and a second `undo` reaches no further back.
 16. Over many rivers, hunting for veins by my pans pays clearly better than trenching blind.
 
 ## Other rules that a player would notice

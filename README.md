@@ -29,8 +29,9 @@ Type one order on each line. The map needs a terminal with UTF-8 and 80 columns.
 | `undo` | Takes back your last piece of work, if it was a walk, a stake, a trough or a shaft | |
 | `home` | Ends the summer | |
 
-`undo` goes back one piece of work only. A pan, a trench, a dig or mining is final, since you'd still
-know what it found, and so is all the work before it.
+A pan, a trench, a dig or mining is final, since you'd still know what it found, and so is all the work
+before it. `undo` has two more limits. A second `undo` reaches no further back, and work that eats your
+last meal ends the summer before you can take it back.
 
 A rough pan proves that a vein is within two steps, but its absence proves nothing: even a vein
 needn't pan rough. Slow bends can be rich far from any vein, and rapids hold the least. A blank pan

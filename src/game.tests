@@ -1,58 +1,37 @@
 import random { Rng }
 import ./deposit { Deposit }
 import ./gold { Gold, Texture }
+import ./helpers { play }
 import ./narration { weight }
 import ./reading_maps { marks_at }
 import ./river { Site, SiteId }
 
-fn last_answer(lines: [Str]) -> Text {
-  var game = Game(7), answer = ""
-  for line in lines { answer = game.answer(line) }
-  answer
-}
-
 test "up keeps to the stream past every fork, and both ends stop a walk" {
-  expect last_answer(["up"; 8]).contains("| at A9 | 142 meals |")
-  expect last_answer(["up"; 9]) == "The stream begins here."
-  expect last_answer(["up", "up", "down"]).contains("| at A2 | 147 meals |")
-  expect last_answer(["down"]).starts_with("Only the sea")
+  expect play(7, "up, ".repeat(7) + "up").last_answer().contains("| at A9 | 142 meals |")
+  expect play(7, "up, ".repeat(8) + "up").last_answer() == "The stream begins here."
+  expect play(7, "up, up, down").last_answer().contains("| at A2 | 147 meals |")
+  expect play(7, "down").last_answer().starts_with("Only the sea")
 }
 
 test "pans try each patch in turn" {
-  expect last_answer(["pan"]).contains("from the head")
-  expect last_answer(["pan", "pan"]).contains("from the middle")
-  expect last_answer(["pan middle", "pan", "pan"]).contains("from the tail")
-  expect last_answer(["pan", "up", "pan"]).contains("from the head")
+  expect play(7, "pan").last_answer().contains("from the head")
+  expect play(7, "pan, pan").last_answer().contains("from the middle")
+  expect play(7, "pan middle, pan, pan").last_answer().contains("from the tail")
+  expect play(7, "pan, up, pan").last_answer().contains("from the head")
 }
 
 test "mistakes, refusals and looking around cost nothing" {
-  var game = Game(7)
-  _ = game.answer(
-    each(
-      "dance",
-      "dig",
-      "build",
-      "shaft",
-      "mine",
-      "go a1",
-      "down",
-      "look",
-      "help",
-      "map",
-      "notes",
-      "undo",
-    )
-  )
-  expect game == Game(7)
+  lines = "dance, dig, build, shaft, mine, go a1, down, look, help, map, notes, undo"
+  expect play(7, each(lines.split_text(", ").list())).game == Game(7)
 }
 
 test "a dig that's too long says how much food is left" {
-  expect last_answer(["stake", "dig 50"])
+  expect play(7, "stake, dig 50").last_answer()
     == "Too few meals. You have food for 149 steps or pans, or 49 days of heavy work."
 }
 
 test "a long dig's weights are never split from their units" {
-  expect last_answer(["a4", "stake", "dig 45"]).lines().all(line => not starts_with_unit(line))
+  expect play(7, "a4, stake, dig 45").last_answer().lines().all(line => not starts_with_unit(line))
 }
 
 fn starts_with_unit(line: Str) -> Bool {
@@ -75,25 +54,19 @@ test "any orders can be played through to autumn, in lines that fit a terminal" 
 }
 
 test "the status line fits a terminal with a heavy pouch" {
-  answer = last_answer(["a4", "stake", "dig 14"])
+  answer = play(7, "a4, stake, dig 14").last_answer()
   expect answer.ends_with(" g]") and answer.lines().all(line => line.char_count() < 80)
 }
 
 // Each site is three steps below a vein, and its last pan is half coarse only through rounding.
 test "worked-out gravel doesn't look rough far from a vein" {
-  (seed, site, trough_days, pans) = each((942, "c2", 0, 135), (3623, "a6", 2, 86))
-  var game = Game(u32(seed)), answer = game.answer(site)
-  if trough_days > 0 {
-    for line in ["stake", "build", "dig {trough_days}"] { _ = game.answer(line) }
-  }
-
-  for _ in 0..pans { answer = game.answer("pan tail") }
+  (seed, before, pans) = each((942, "c2", 135), (3623, "a6, stake, build, dig 2", 86))
+  answer = play(u32(seed), before + ", pan tail".repeat(pans)).last_answer()
   expect answer.contains("1 coarse grain, 4 flakes, 3 specks. In all, 96 mg.\nIt's worn")
 }
 
 test "undo takes back a walk, a stake, a trough or a shaft, past anything free or refused" {
-  var game = Game(7)
-  for line in ["f4", "stake", "trench"] { _ = game.answer(line) }
+  var game = play(7, "f4, stake, trench").game
   slip = each("b3", "down", "build", "shaft", "stake")
   if slip == "stake" { _ = game.answer("down") }
   before = game
@@ -116,13 +89,12 @@ test "work that tries the ground is final, whatever it finds, and so is the work
     ("b3", "pan", "No color"),
     ("f4", "trench", "the mother lode!"),
     ("f3", "trench", "Barren rock"),
-    ("f4 stake", "dig 5", "by hand"),
-    ("f4 stake build", "dig", "through the trough"),
-    ("b3 stake", "dig", "nothing to be had"),
-    ("f4 trench stake shaft", "mine", "from the ore"),
+    ("f4, stake", "dig 5", "by hand"),
+    ("f4, stake, build", "dig", "through the trough"),
+    ("b3, stake", "dig", "nothing to be had"),
+    ("f4, trench, stake, shaft", "mine", "from the ore"),
   )
-  var game = Game(7)
-  for line in before.words() { _ = game.answer(line) }
+  var game = play(7, before).game
   expect game.answer(work).contains(found)
 
   worked = game
@@ -360,12 +332,15 @@ test "all summer, undo takes back just the work that the help and the refusal of
 }
 
 test "the status line counts the days, and what's left on the mule" {
-  expect last_answer(["f4", "pan", "stake", "build", "dig 10"])
-    .ends_with("[Day 19 | at F4 | 100 meals | 2 stakes | nails for 1 trough | pouch 258.9 g]")
+  answer = play(7, "f4, pan, stake, build, dig 10").last_answer()
+  expect answer.ends_with(
+    "[Day 19 | at F4 | 100 meals | 2 stakes | nails for 1 trough | pouch 258.9 g]"
+  )
 }
 
 test "looking around names the sites above and below" {
-  expect last_answer(["a3", "look"]).contains(
+  answer = play(7, "a3, look").last_answer()
+  expect answer.contains(
     "  Up:   A4 (slow bend), or the fork to C1 (bedrock ledge)\n  Down: A2 (gravel bar)\n"
   )
 }
@@ -373,15 +348,18 @@ test "looking around names the sites above and below" {
 test "each refusal gives its own reason" {
   (lines, reason) = each(
     ("a1", "You're already there."),
-    ("stake stake", "This site is already your claim."),
-    ("stake up stake up stake up stake", "You've driven all of your stakes."),
+    ("stake, stake", "This site is already your claim."),
+    ("stake, up, stake, up, stake, up, stake", "You've driven all of your stakes."),
     ("dig", "You can only dig or build on a claim that you've staked."),
-    ("stake build build", "You already have a trough here."),
-    ("stake build up stake build up stake build", "You have no nails left for another trough."),
-    ("trench trench", "You've already cut a trench here."),
-    ("f4 trench stake mine", "You can only mine where you've sunk a shaft."),
+    ("stake, build, build", "You already have a trough here."),
+    (
+      "stake, build, up, stake, build, up, stake, build",
+      "You have no nails left for another trough.",
+    ),
+    ("trench, trench", "You've already cut a trench here."),
+    ("f4, trench, stake, mine", "You can only mine where you've sunk a shaft."),
   )
-  expect last_answer(lines.words().list()) == reason
+  expect play(7, lines).last_answer() == reason
 }
 
 test "a trench tells what it found, and so does arriving or looking there later" {
@@ -398,11 +376,12 @@ test "a trench tells what it found, and so does arriving or looking there later"
       "struck the mother lode",
     ),
   )
-  expect last_answer([site, "trench"]).starts_with("You cut a trench across the hillside{found}\n[")
-  expect not last_answer([site, "trench", "down"]).contains("trench")
+  trenched = play(7, "{site}, trench").last_answer()
+  expect trenched.starts_with("You cut a trench across the hillside{found}\n[")
+  expect not play(7, "{site}, trench, down").last_answer().contains("trench")
   for answer in [
-    last_answer([site, "trench", "look"]),
-    last_answer([site, "trench", "down", site]),
+    play(7, "{site}, trench, look").last_answer(),
+    play(7, "{site}, trench, down, {site}").last_answer(),
   ] {
     expect answer.replace("\n", " ").contains(". Your trench {recalled}.   Up:")
   }
@@ -423,9 +402,6 @@ test "a trench strikes a vein exactly where autumn shows one, and of the same ki
   }
 }
 
-// Plays a list of orders, such as "f4, dig 2".
-fn answer_after(orders_given: Str) -> Text { last_answer(orders_given.split_text(", ").list()) }
-
 // River 7 has veins at F4, G2 and A9. Most of these games have later reasons to refuse as well.
 test "a shaft is refused for the first reason that applies" {
   two_troughs = "stake, build, up, stake, build"
@@ -441,27 +417,29 @@ test "a shaft is refused for the first reason that applies" {
       "Too few meals. You have food for 8 steps or pans, or 2 days of heavy work.",
     ),
   )
-  expect answer_after("{before}, shaft") == reason
+  expect play(7, "{before}, shaft").last_answer() == reason
 }
 
 test "shafts and troughs share the nails" {
   one_shaft = "f4, trench, stake, shaft"
-  expect answer_after(one_shaft) == """
+  expect play(7, one_shaft).last_answer() == """
     After 3 days of blasting and timbering, your shaft is down to the ore.
     [Day 10 | at F4 | 128 meals | 2 stakes | nails for 1 trough | pouch 4.0 g]
     """
 
   both = "{one_shaft}, {each("build", "g2, trench, stake, shaft")}"
-  expect answer_after(both).contains("| nails for 0 troughs |")
-  expect answer_after("{both}, a9, trench, stake, shaft") == "You have no nails left for a shaft."
-  expect answer_after("{both}, a9, stake, build") == "You have no nails left for another trough."
+  expect play(7, both).last_answer().contains("| nails for 0 troughs |")
+  expect play(7, "{both}, a9, trench, stake, shaft").last_answer()
+    == "You have no nails left for a shaft."
+  expect play(7, "{both}, a9, stake, build").last_answer()
+    == "You have no nails left for another trough."
 }
 
 test "mining is reported as a dig is, and a trough makes no difference to it" {
   sunk = "f4, trench, stake, shaft, {each("look", "build")}"
-  expect answer_after("{sunk}, mine")
-    .starts_with("You mine for 1 day, and crush 40.5 g from the ore.\n[")
-  expect answer_after("{sunk}, mine, mine 4").starts_with("""
+  one_day = play(7, "{sunk}, mine").last_answer()
+  expect one_day.starts_with("You mine for 1 day, and crush 40.5 g from the ore.\n[")
+  expect play(7, "{sunk}, mine, mine 4").last_answer().starts_with("""
     You mine for 4 days, and crush 125.5 g from the ore. Day by day: 36.5 g,
     32.8 g, 29.5 g, 26.6 g.
     [
@@ -469,7 +447,7 @@ test "mining is reported as a dig is, and a trough makes no difference to it" {
 }
 
 test "looking tells of the claim, the trough, the trench and then the shaft" {
-  expect answer_after("f4, trench, stake, shaft, build, look").starts_with("""
+  expect play(7, "f4, trench, stake, shaft, build, look").last_answer().starts_with("""
     F4, on the Fox. The current slows around a wide bend, and drops what it
     carries. This is your claim. Your trough stands ready. Your trench struck the
     mother lode. Your shaft stands ready.
@@ -484,8 +462,7 @@ test "the help doesn't write off rapids, which can be among a river's richest si
 
 // Pans a site once for each of the looks that it should show, and reads its caption on the map.
 fn reading_after(seed: u32, label: Str, looks: [Str]) -> Text {
-  var game = Game(seed)
-  _ = game.answer("go {label}")
+  var game = play(seed, "go {label}").game
   for look in looks { expect game.answer("pan").contains(" {look}") }
   marks_at(label, game.answer("map").lines().map(line => line.char_list())).caption.trim()
 }
@@ -505,11 +482,7 @@ test "with no rough pan, the map takes a site's pans together" {
 }
 
 test "the notebook shows the pans, claims, trough and digging of a short season" {
-  var game = Game(7)
-  for line in ["go f4", "pan", "pan tail", "stake", "build", "dig 2", "down", "pan", "stake"] {
-    _ = game.answer(line)
-  }
-
+  var game = play(7, "go f4, pan, pan tail, stake, build, dig 2, down, pan, stake").game
   expect game.answer("map") == """
                   ╭─ B1 ─── B2 ───~B3~ Bear
                   │

@@ -1,5 +1,6 @@
 // These tests run the real main on a simulated machine.
 import server/scenarios { becomes_true, run_command, start_command }
+import ./helpers
 
 fn with_game(scene: fn()) { scenarios.run(main, autostart: false, scene) }
 
@@ -24,13 +25,11 @@ test "the last meal ends the summer before it can be undone" with scenarios {
 }
 
 test "nothing is printed but the opening, the answers and the ending" with scenarios {
-  lines: List<Str> = ["f4", "pan", "dig", "stake", "dig 2", "dance", "map", "home"]
-  var game = Game(7)
-  var parts: List<Text> = [narration.opening(7), narration.help(), game.look()]
-  for line in lines { parts.push(game.answer(line)) }
-  parts.push(game.ending())
+  orders = "f4, pan, dig, stake, dig 2, dance, map, home"
+  told = helpers.play(7, orders).transcript()
   with_game(() => {
-    expect run_command("--seed 7", input: lines.join("\n")).stdout == parts.join("\n\n") + "\n"
+    expect run_command("--seed 7", input: orders.replace(", ", "\n")).stdout
+      == "{narration.opening(7)}\n\n{narration.help()}\n\n{Game(7).look()}\n\n{told}\n"
   })
 }
 

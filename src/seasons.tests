@@ -1,19 +1,11 @@
 // Whole seasons of trenching, mining and undoing, with the exact words that the owner asked for.
-import ./game { Game }
+import ./helpers { play }
 import ./narration
-
-// Plays a list of orders, such as "go f4, trench", and gives their answers and then autumn.
-fn season(seed: u32, orders: Str) -> Text {
-  var game = Game(seed), parts = List<Text>()
-  for line in orders.split_text(", ") { parts.push(game.answer(line)) }
-  parts.push(game.ending())
-  parts.join("\n\n")
-}
 
 test "a barren trench, and then a shaft at the mother lode" {
   orders = "go f3, pan, trench, look, up, pan, trench, stake, shaft, mine, mine 4, look, "
     + "map, down, map, notes, home"
-  told = season(7, orders)
+  told = play(7, orders).transcript()
   expect told.contains("""
                          │                    ╰─ F1 ───~F2~─┬x[F3]──@(F4) Fox
                          │                                  │ 322r  +1986r
@@ -68,7 +60,7 @@ test "a barren trench, and then a shaft at the mother lode" {
 test "hindsight's own summer, with the last meals spent on pans" {
   orders = "go a5, stake, build, dig 17, go g1, trench, stake, shaft, mine 23, trench, "
     + "shaft, mine, notes, pan, pan"
-  told = season(0, orders)
+  told = play(0, orders).transcript()
   expect told.contains("""
     You mine for 23 days, and crush 380.9 g from the ore. Day by day: 41.8 g,
     37.6 g, 33.8 g, 30.4 g, 27.4 g, 24.7 g, 22.2 g, 20.0 g, 18.0 g, 16.2 g,
@@ -110,7 +102,7 @@ test "refusals and mistakes on the way to a shaft" {
   orders = "mine, shaft, go f3, stake, shaft, mine, trench, trench, shaft, up, shaft, stake, "
     + "shaft, mine 2, trench, trench, mine, build shaft, shaft, mine 0, mine lots, "
     + "mine 2 days, mine 50, home"
-  told = season(7, orders)
+  told = play(7, orders).transcript()
   expect told.contains("""
     A shaft needs a vein that your trench has struck.
 
@@ -156,7 +148,7 @@ test "refusals and mistakes on the way to a shaft" {
 test "a shaft and a trough on one claim" {
   orders = "go f4, pan, trench, stake, shaft, build, mine 2, dig 2, pan, mine, dig, look, "
     + "go g2, trench, stake, shaft, build, dig, notes, map, home"
-  told = season(7, orders)
+  told = play(7, orders).transcript()
   expect told.contains("""
     You have no nails left for a shaft.
 
@@ -201,7 +193,7 @@ test "a shaft and a trough on one claim" {
 test "two shafts, each with its own vein" {
   orders = "go b4, trench, notes, stake, shaft, mine 3, go a5, trench, stake, shaft, mine 3, "
     + "go b4, mine, build, notes, home"
-  told = season(15, orders)
+  told = play(15, orders).transcript()
   expect told.contains("""
     You mine for 1 day, and crush 16.1 g from the ore.
     [Day 26 | at B4 | 85 meals | 1 stake | nails for 0 troughs | pouch 174.5 g]
@@ -245,7 +237,7 @@ test "two shafts, each with its own vein" {
 test "two troughs leave no nails for a shaft" {
   orders = "go d2, stake, build, down, stake, build, go d3, trench, stake, shaft, mine, "
     + "dig 38, help, home"
-  told = season(1, orders)
+  told = play(1, orders).transcript()
   expect told.contains("""
     You have no nails left for a shaft.
 
@@ -271,7 +263,7 @@ test "two troughs leave no nails for a shaft" {
 
 test "trenches on the last of the food" {
   orders = "go d2, stake, dig 45, trench, shaft, up, trench, go d1, trench, map"
-  told = season(26, orders)
+  told = play(26, orders).transcript()
   expect told.contains("""
     You cut a trench across the hillside, and strike the mother lode!
     You pick 4.3 g out of the quartz.
@@ -297,7 +289,7 @@ test "trenches on the last of the food" {
 }
 
 test "a wrong turn is undone after a look at the map" {
-  told = season(0, "go a5, pan, go b3, map, undo, go g3, pan, notes, home")
+  told = play(0, "go a5, pan, go b3, map, undo, go g3, pan, notes, home").transcript()
   expect told.contains("""
     [Day 6 | at B3 | 139 meals | 3 stakes | nails for 2 troughs | pouch 562 mg]
 
@@ -325,7 +317,8 @@ fn gist(told: Str) -> Text {
 }
 
 test "undo goes back one piece of work, in either case and with no more words" {
-  told = season(7, "undo, u, u, undo, undo, u, undo 2, UNDO, go f4, down, Undo, help, home")
+  told =
+    play(7, "undo, u, u, undo, undo, u, undo 2, UNDO, go f4, down, Undo, help, home").transcript()
   expect gist(told) == """
     {undo_refused}
     [Day 1 | at A2 | 149 meals | 3 stakes | nails for 2 troughs | pouch 0 mg]
@@ -342,7 +335,8 @@ test "undo goes back one piece of work, in either case and with no more words" {
 }
 
 test "a stake and a trough that are undone leave nothing behind" {
-  told = season(0, "go a5, stake, undo, dig, notes, stake, build, undo, dig 2, map, home")
+  told =
+    play(0, "go a5, stake, undo, dig, notes, stake, build, undo, dig 2, map, home").transcript()
   expect told.contains("""
     [Day 3 | at A5 | 146 meals | 3 stakes | nails for 2 troughs | pouch 0 mg]
 
@@ -368,7 +362,7 @@ test "a stake and a trough that are undone leave nothing behind" {
 test "undoing a trough frees the last nails for a shaft" {
   orders = "go a5, stake, build, dig 10, go g1, trench, stake, build, shaft, undo, shaft, "
     + "mine 10, notes, home"
-  told = season(0, orders)
+  told = play(0, orders).transcript()
   expect told.contains("""
     You have no nails left for a shaft.
 
@@ -388,7 +382,7 @@ test "undoing a trough frees the last nails for a shaft" {
 test "a shaft is undone after free orders, a mistake and refused work" {
   orders = "go f4, trench, stake, shaft, look, notes, dance, shaft, mine 50, up, undo, mine, "
     + "build, dig 2, home"
-  told = season(7, orders)
+  told = play(7, orders).transcript()
   expect told.contains("""
     The stream begins here.
 
@@ -405,7 +399,7 @@ test "a shaft is undone after free orders, a mistake and refused work" {
 }
 
 test "a pan makes a wrong turn final, and the help and the refusal both say so" {
-  told = season(0, "help, go a5, go b3, p, undo, look, home")
+  told = play(0, "help, go a5, go b3, p, undo, look, home").transcript()
   expect told.contains("\nundo             take back a slip, as told below     free\n")
   expect told.contains("""
     Undo takes back your last piece of work, if it was a walk, a stake, a trough
@@ -418,7 +412,8 @@ test "a pan makes a wrong turn final, and the help and the refusal both say so" 
 }
 
 test "a dig of 40 days is final, though it found nothing" {
-  expect season(7, "go b1, stake, dig 40, undo, notes, home").contains("""
+  told = play(7, "go b1, stake, dig 40, undo, notes, home").transcript()
+  expect told.contains("""
     [Day 42 | at B1 | 27 meals | 2 stakes | nails for 2 troughs | pouch 0 mg]
 
     {undo_refused}
@@ -430,7 +425,8 @@ test "a dig of 40 days is final, though it found nothing" {
 }
 
 test "trenches and mining are final, and stay in the notes" {
-  told = season(7, "go f3, trench, undo, up, trench, undo, stake, shaft, mine 2, undo, notes, home")
+  told = play(7, "go f3, trench, undo, up, trench, undo, stake, shaft, mine 2, undo, notes, home")
+    .transcript()
   for pouch in ["0 mg", "4.0 g", "81.1 g"] {
     expect told.contains("pouch {pouch}]\n\n{undo_refused}\n\n")
   }
@@ -443,7 +439,7 @@ test "trenches and mining are final, and stay in the notes" {
 }
 
 test "undo is refused in the same words before any work, and after another undo" {
-  told = season(7, "undo, pan, u, undo, undo, u, u, undo, undo, help, home")
+  told = play(7, "undo, pan, u, undo, undo, u, u, undo, undo, help, home").transcript()
   expect told.starts_with("{undo_refused}\n\nYou swirl")
   for place in ["A1 | 149", "A2 | 148"] {
     expect told.contains(
@@ -453,7 +449,7 @@ test "undo is refused in the same words before any work, and after another undo"
 }
 
 test "three blank pans can hide a vein, and the help warns of it" {
-  told = season(12, "go a9, pan, pan, pan, ?, trench, map, notes, home")
+  told = play(12, "go a9, pan, pan, pan, ?, trench, map, notes, home").transcript()
   expect told.count("No color.") == 3
   expect told.contains("and strike a lesser vein!\nYou pick 950 mg out of the quartz.")
   expect told.contains("\nA9    rapids  no color  no color  no color  -\n")

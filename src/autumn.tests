@@ -1,5 +1,5 @@
 import ./deposit { Patch }
-import ./reading_maps { marks_at }
+import ./helpers { marks_at }
 
 fn with_trough_at(summer: Summer, site: SiteId) -> Summer {
   set_up_at(summer, Stop { site, setup: [:build], day: :dig(1) })
@@ -62,9 +62,9 @@ fn in_gravel(summer: Summer, site: SiteId) -> Int {
 test "the map has each vein, each claim and the spring's grams at their own sites" (seed: u32) {
   spring = Summer(seed)
   ended = after_a_season(spring)
-  lines = report(spring, ended).lines().map(line => line.char_list())
+  page = report(spring, ended)
   for id, site in spring.field.river.sites {
-    marks = marks_at(site.label(), lines)
+    marks = marks_at(site.label(), page)
     has_vein = spring.field.veins.any(vein => vein.site == id)
     expect marks.pin == if has_vein { '*' } else { none }
     expect marks.caption[..1] == match ended.you.claims.find(id) {

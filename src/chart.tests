@@ -1,4 +1,4 @@
-import random
+import ./helpers { river_of }
 
 // Follows the drawn water from a site's label, as an eye would, to the next label downstream.
 fn label_below(lines: [List<Char>], label: Str) -> Text? {
@@ -24,8 +24,7 @@ fn label_below(lines: [List<Char>], label: Str) -> Text? {
 }
 
 test "the drawn water leads where the river does, within 80 columns" (seed: u32) {
-  var rng = random.new(seed)
-  river = River.generate(edit rng)
+  river = river_of(seed)
   drawing = draw(river, _ => Marks { pin: '@', caption: "######" })
   lines = drawing.lines().map(line => line.char_list())
   expect lines.all(line => line.size < 80) and drawing.count("######") == river.sites.size

@@ -1,9 +1,8 @@
 import random { Rng }
 import ./deposit { Deposit }
 import ./gold { Gold, Texture }
-import ./helpers { play }
+import ./helpers { left_mg, marks_at, play }
 import ./narration { weight }
-import ./reading_maps { marks_at }
 import ./river { Site, SiteId }
 
 test "up keeps to the stream past every fork, and both ends stop a walk" {
@@ -192,11 +191,6 @@ fn check_mine(answer: Str, days: Int, before: Summer, after: Summer) {
   expect number_before("day", told) == days and daily.size == days
   expect told.contains("and crush {weight(left_mg(before) - left_mg(after))} from the ore.")
   expect told.contains("Day by day: {daily.join(", ")}.") == (days > 1)
-}
-
-fn left_mg(summer: Summer) -> Int {
-  summer.field.deposits.sum(deposit => deposit.left().mg())
-    + summer.field.veins.sum(vein => vein.left.mg())
 }
 
 test "all summer, the player is told just what left the gravel and the veins" (
@@ -390,12 +384,11 @@ test "a trench tells what it found, and so does arriving or looking there later"
 test "a trench strikes a vein exactly where autumn shows one, and of the same kind" (seed: u32) {
   spring = Game(seed)
   page = spring.ending()
-  lines = page.lines().map(line => line.char_list())
   for site in spring.summer.field.river.sites {
     var game = copy spring
     _ = game.answer(site.label())
     answer = game.answer("trench")
-    expect answer.contains("Barren rock") == (marks_at(site.label(), lines).pin is none)
+    expect answer.contains("Barren rock") == (marks_at(site.label(), page).pin is none)
     for kind in ["mother lode", "lesser vein"] {
       expect answer.contains("{kind}!") == page.contains("\n{site.label()}  {kind} ")
     }
@@ -464,7 +457,7 @@ test "the help doesn't write off rapids, which can be among a river's richest si
 fn reading_after(seed: u32, label: Str, looks: [Str]) -> Text {
   var game = play(seed, "go {label}").game
   for look in looks { expect game.answer("pan").contains(" {look}") }
-  marks_at(label, game.answer("map").lines().map(line => line.char_list())).caption.trim()
+  marks_at(label, game.answer("map")).caption.trim()
 }
 
 test "the map keeps a rough pan, whatever is panned before or after it" {
@@ -604,9 +597,9 @@ test "all summer, map, notes and look show just what the player has done and see
   river = game.summer.field.river
   var diaries = List.filled(river.sites.size, Diary {})
   while not game.is_over() {
-    lines = game.answer("map").lines().map(line => line.char_list())
+    page = game.answer("map")
     for id, diary in diaries {
-      marks = marks_at(river.label(id), lines)
+      marks = marks_at(river.label(id), page)
       expect marks.pin == if id == game.summer.you.site { '@' } else { diary.pin() }
       diary.check_caption(marks.caption)
     }

@@ -1,5 +1,9 @@
 // What the other test files share. There are no tests here.
+import random
+import ./chart { Marks }
 import ./game { Game }
+import ./river { River }
+import ./summer { Summer }
 
 // A game, and its answer to each order so far.
 pub data Played { game: Game, answers: List<Text> }
@@ -15,3 +19,25 @@ pub fn Played.last_answer(self) -> Text { @answers[@answers.size - 1] }
 
 // All the answers and then autumn, with a blank line after each, as main prints them.
 pub fn Played.transcript(self) -> Text { "{@answers.join("\n\n")}\n\n{@game.ending()}" }
+
+pub fn river_of(seed: u32) -> River {
+  var rng = random.new(seed)
+  River.generate(edit rng)
+}
+
+// The gold that's still in the gravel and the veins.
+pub fn left_mg(summer: Summer) -> Int {
+  summer.field.deposits.sum(deposit => deposit.left().mg())
+    + summer.field.veins.sum(vein => vein.left.mg())
+}
+
+// Reads a printed map as a player would: the pin before a site's label, and the caption under it.
+pub fn marks_at(label: Str, page: Str) -> Marks {
+  lines = page.lines()
+  row = lines.find_where(line => line.contains(label)) else panic("every site is drawn")
+  column = lines[row].cut_text(label).0.char_count() - 2
+  pin = lines[row].char_list()[column]
+  under = lines[row + 1].char_list()
+  caption = List.filled_by(6, at => "{under.get(column + at) else ' '}").join("")
+  Marks { pin: if pin == '─' { none } else { pin }, caption }
+}

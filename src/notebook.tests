@@ -1,11 +1,5 @@
-import random
-import ./reading_maps { marks_at }
+import ./helpers { marks_at, river_of }
 import ./summer { Digging, Trench }
-
-fn some_river() -> River {
-  var rng = random.new(7)
-  River.generate(edit rng)
-}
 
 fn seasoned() -> Prospector {
   Prospector {
@@ -26,7 +20,7 @@ fn seasoned() -> Prospector {
 }
 
 test "the map shows the player, the claims and the average pan, each at its own site" {
-  page = map(some_river(), seasoned())
+  page = map(river_of(7), seasoned())
   lines = page.lines()
   stem = lines.find_where(line => line.ends_with("Antler")) else panic("the main stem is drawn")
   expect lines[stem].starts_with("──[A1]──@ A2 ─┴─(A3)─")
@@ -34,8 +28,8 @@ test "the map shows the player, the claims and the average pan, each at its own 
 }
 
 test "the notes list each site that was worked, in the river's order" {
-  expect notes(some_river(), Prospector {}).contains("empty")
-  expect notes(some_river(), seasoned()) == """
+  expect notes(river_of(7), Prospector {}).contains("empty")
+  expect notes(river_of(7), seasoned()) == """
     The latest pan from each patch:
     Site  Ground         Head          Middle      Tail      Dug
     A1    bedrock ledge  -             -           no color  -
@@ -54,12 +48,12 @@ fn cut_trenches() -> List<Trench> {
 
 test "the map marks each trench, except where the player stands" {
   you = Prospector { site: 1, trenches: cut_trenches() }
-  expect map(some_river(), you).contains("\n─x[A1]──@ A2 ─┴─(A3)─┬*(A4)─")
-  expect map(some_river(), Prospector { ..you, site: 0 }).contains("\n─@[A1]──* A2 ─")
+  expect map(river_of(7), you).contains("\n─x[A1]──@ A2 ─┴─(A3)─┬*(A4)─")
+  expect map(river_of(7), Prospector { ..you, site: 0 }).contains("\n─@[A1]──* A2 ─")
 }
 
 test "trenches alone fill the notes, in the river's order" {
-  expect notes(some_river(), Prospector { trenches: cut_trenches() }) == """
+  expect notes(river_of(7), Prospector { trenches: cut_trenches() }) == """
     Your trenches:
     Site  Found        Picked  Mined
     A1    barren rock  -       -
@@ -71,20 +65,20 @@ test "trenches alone fill the notes, in the river's order" {
 test "the notebook doesn't call gold rough that looked worn in the pan" {
   gold = Gold { coarse: 1, flakes: 4, specks: 3 }
   you = Prospector { samples: [Sample { site: 0, patch: :head, gold, texture: :worn }] }
-  expect map(some_river(), you).contains(" 96w ")
-  expect notes(some_river(), you).contains(" 96 mg worn ")
+  expect map(river_of(7), you).contains(" 96w ")
+  expect notes(river_of(7), you).contains(" 96 mg worn ")
 }
 
 test "a trace of gold never looks like none on the map" {
   blank = Sample { site: 0, patch: :head, gold: Gold {}, texture: none }
   speck = Sample { site: 0, patch: :tail, gold: Gold { specks: 1 }, texture: :fine }
-  expect map(some_river(), Prospector { samples: [blank, blank, speck] }).contains(" 1f ")
+  expect map(river_of(7), Prospector { samples: [blank, blank, speck] }).contains(" 1f ")
 }
 
 test "the notes keep each claim's diggings apart" {
   var you = seasoned()
   you.diggings.push(Digging { site: 1, washing: :by_hand, gold: Gold { flakes: 70 } })
-  page = notes(some_river(), you)
+  page = notes(river_of(7), you)
   expect page.lines()[3].ends_with(" 700 mg") and page.lines()[4].ends_with(" 2.5 g")
 }
 
@@ -113,13 +107,13 @@ fn expected_reading(samples: [Sample]) -> Text {
 test "after every pan, the map has each site's average, and is rough if any pan there was" (
   pans: List<Pan>,
 ) {
-  river = some_river()
+  river = river_of(7)
   var you = Prospector {}
   for pan in pans {
     you.samples.push(pan.sample())
-    lines = map(river, you).lines().map(line => line.char_list())
+    page = map(river, you)
     for site in 0..=3 {
-      expect marks_at(river.label(site), lines).caption.trim()
+      expect marks_at(river.label(site), page).caption.trim()
         == expected_reading(you.samples.filter(sample => sample.site == site))
     }
   }

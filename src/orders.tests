@@ -1,9 +1,6 @@
-import random
+import ./helpers { river_of }
 
-fn order(line: Str) -> Order {
-  var rng = random.new(7)
-  read(line, River.generate(edit rng))
-}
+fn order(line: Str) -> Order { read(line, river_of(7)) }
 
 test order {
   "go a3"       => :go(2)

@@ -1,9 +1,4 @@
-import random
-
-fn river_of(seed: u32) -> River {
-  var rng = random.new(seed)
-  River.generate(edit rng)
-}
+import ./helpers { river_of }
 
 test "every site drains to the mouth, and is found by its label" (seed: u32) {
   river = river_of(seed)

@@ -1,3 +1,5 @@
+import ./helpers { left_mg }
+
 fn after(works: [Work]) -> Summer {
   var summer = Summer(7)
   for work in works { summer.perform(work) }
@@ -74,16 +76,12 @@ fn on_river(work: Work, summer: Summer) -> Work {
   if work is :walk(to) { :walk(to % summer.field.river.sites.size) } else { work }
 }
 
-fn left_mg(field: Goldfield) -> Int {
-  field.deposits.sum(deposit => deposit.left().mg()) + field.veins.sum(vein => vein.left.mg())
-}
-
 test "whatever is done, the pouch, the gravel and the veins add up to what the floods left" (
   seed: u32,
   works: List<Work>,
 ) {
   var summer = Summer(seed)
-  placed_mg = left_mg(summer.field)
+  placed_mg = left_mg(summer)
   for work in works {
     before = summer
     summer.perform(on_river(work, summer)) catch _ {
@@ -92,7 +90,7 @@ test "whatever is done, the pouch, the gravel and the veins add up to what the f
     }
 
     expect summer.you.meals < before.you.meals
-    expect summer.you.pouch_mg() + left_mg(summer.field) == placed_mg
+    expect summer.you.pouch_mg() + left_mg(summer) == placed_mg
   }
 }
 

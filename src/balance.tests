@@ -1,7 +1,10 @@
 // Plays whole summers on many rivers, to check that the game's decisions matter. The players here
 // look only at the river and their own notebook.
+import ./helpers { average_over, nearest, walk_to }
 import ./river { SiteId }
 import ./summer { Summer, packed_meals }
+
+const rivers = 60
 
 fn average_pan(summer: Summer, site: SiteId) -> Int? {
   samples = summer.you.samples_at(site)
@@ -24,8 +27,8 @@ fn trace_color(edit summer: Summer, meals: Int) {
       untried = river.ids().filter(site => average_pan(summer, site) is none)
     }
 
-    next = untried.min_by(site => (river.steps_between(summer.you.site, site), -site)) else return
-    summer.perform(:walk(next)) catch :already_here {}
+    next = nearest(untried, river, summer.you) else return
+    walk_to(edit summer, next)
     summer.perform(:pan(:head))
     if average_pan(summer, next) is some(mg) and mg >= 300 { summer.perform(:pan(:middle)) }
   }
@@ -33,7 +36,7 @@ fn trace_color(edit summer: Summer, meals: Int) {
 
 fn dig_at(edit summer: Summer, sites: [SiteId]) {
   for at, site in sites {
-    summer.perform(:walk(site)) catch :already_here {}
+    walk_to(edit summer, site)
     summer.perform(:stake)
     summer.perform(:build)
     days = summer.you.heavy_days_left()
@@ -60,15 +63,13 @@ fn grams_without_sampling() -> Int {
 }
 
 fn average_grams<E>(play: fn(edit Summer) fails E) -> Int {
-  rivers = 60
-  var mg = 0
-  for seed in 0..rivers {
-    var summer = Summer(u32(seed))
+  mg = average_over(rivers, seed => {
+    var summer = Summer(seed)
     play(edit summer)
-    mg += summer.you.pouch_mg()
-  }
+    summer.you.pouch_mg()
+  })
 
-  mg / rivers / 1000
+  mg / 1000
 }
 
 test "sampling pays, but only if it stops in time" {

@@ -2,8 +2,8 @@
 import random
 import ./chart { Marks }
 import ./game { Game }
-import ./river { River }
-import ./summer { Summer }
+import ./river { River, SiteId }
+import ./summer { Prospector, Summer }
 
 // A game, and its answer to each order so far.
 pub data Played { game: Game, answers: List<Text> }
@@ -40,4 +40,21 @@ pub fn marks_at(label: Str, page: Str) -> Marks {
   under = lines[row + 1].char_list()
   caption = List.filled_by(6, at => "{under.get(column + at) else ' '}").join("")
   Marks { pin: if pin == '─' { none } else { pin }, caption }
+}
+
+// The site that's the shortest walk from the player. Of two, it's the one with the higher id.
+pub fn nearest(sites: [SiteId], river: River, you: Prospector) -> SiteId? {
+  sites.min_by(site => (river.steps_between(you.site, site), -site))
+}
+
+// Walks to a site, unless the player is already there.
+pub fn walk_to(edit summer: Summer, site: SiteId) {
+  summer.perform(:walk(site)) catch :already_here {}
+}
+
+// The average score on the rivers that are numbered below `rivers`, rounded down.
+pub fn average_over<E>(rivers: Int, score: fn(u32) -> Int fails E) -> Int {
+  var total = 0
+  for seed in 0..rivers { total += score(u32(seed)) }
+  total / rivers
 }

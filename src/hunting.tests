@@ -4,6 +4,7 @@ import random
 import ./autumn
 import ./gold { Gold }
 import ./goldfield { Goldfield }
+import ./helpers { average_over, nearest, walk_to }
 import ./river { River, SiteId }
 import ./summer { Prospector, Sample, Summer, Work, packed_meals }
 
@@ -16,10 +17,6 @@ const patience = 90
 // Both keep to the hills, where every autumn shows the veins. That helps the blind one most.
 fn untrenched_hills(river: River, you: Prospector) -> List<SiteId> {
   river.ids().filter(site => river.sites[site].distance >= 4 and you.trench_at(site) is none)
-}
-
-fn nearest(sites: [SiteId], river: River, you: Prospector) -> SiteId? {
-  sites.min_by(site => (river.steps_between(you.site, site), -site))
 }
 
 data Move { site: SiteId, work: Work }
@@ -54,7 +51,7 @@ fn vein_to_settle_for(you: Prospector) -> SiteId? {
 }
 
 fn work_vein(edit summer: Summer, site: SiteId) {
-  summer.perform(:walk(site)) catch :already_here {}
+  walk_to(edit summer, site)
   for work in [Work.stake, :shaft, :build] { summer.perform(work) }
   for day in 0..summer.you.heavy_days_left() {
     summer.perform(if day % 2 == 0 { :mine(1) } else { :dig(1) })
@@ -83,23 +80,20 @@ fn hunt(edit summer: Summer, player: fn(River, Prospector) -> Move, pans: Pans, 
     if vein_to_settle_for(summer.you) is some(site) { return work_vein(edit summer, site) }
     samples = summer.you.samples.map(pan => as_seen(pan, pans, summer.field, shuffled[pan.site]))
     move = player(summer.field.river, Prospector { ..summer.you, samples })
-    summer.perform(:walk(move.site)) catch :already_here {}
+    walk_to(edit summer, move.site)
     summer.perform(move.work)
   }
 }
 
 // The average of the percentages that autumn gives the player.
 fn average_percent(player: fn(River, Prospector) -> Move, pans: Pans) -> Int {
-  var total = 0
-  for seed in 0..rivers {
-    spring = Summer(u32(seed))
+  average_over(rivers, seed => {
+    spring = Summer(seed)
     var summer = copy spring
-    hunt(edit summer, player, pans, u32(seed)) catch :too_few_meals {}
+    hunt(edit summer, player, pans, seed) catch :too_few_meals {}
     (before, _) = autumn.report(spring, summer).cut_text("%")
-    total += before.words().last()?.to_int() else panic("autumn gives a percentage")
-  }
-
-  total / rivers
+    before.words().last()?.to_int() else panic("autumn gives a percentage")
+  })
 }
 
 // Whether following the pans takes home at least a quarter more.

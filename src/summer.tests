@@ -1,4 +1,4 @@
-import ./helpers { left_mg }
+import ./helpers { left_mg, walk_to }
 
 fn after(works: [Work]) -> Summer {
   var summer = Summer(7)
@@ -102,11 +102,11 @@ test "a pan shows the same, whatever was sampled elsewhere first" (
 
   // There are meals for seven of the longest walks, and the way back.
   for (site, patch) in others.first_items(7) {
-    roundabout.perform(on_river(:walk(site), roundabout)) catch :already_here {}
+    walk_to(edit roundabout, site % direct.field.river.sites.size)
     if roundabout.you.site != mouth or patch != :head { roundabout.perform(:pan(patch)) }
   }
 
-  roundabout.perform(:walk(mouth)) catch :already_here {}
+  walk_to(edit roundabout, mouth)
   roundabout.perform(:pan(:head))
   direct.perform(:pan(:head))
   expect roundabout.you.samples.last() == direct.you.samples.last()

@@ -1,7 +1,7 @@
-import random { Rng }
+import random
 import ./deposit { Deposit }
 import ./gold { Gold, Texture }
-import ./helpers { left_mg, marks_at, play }
+import ./helpers { left_mg, likely_line, marks_at, play }
 import ./narration { weight }
 import ./river { Site, SiteId }
 
@@ -62,64 +62,6 @@ test "worked-out gravel doesn't look rough far from a vein" {
   (seed, before, pans) = each((942, "c2", 135), (3623, "a6, stake, build, dig 2", 86))
   answer = play(u32(seed), before + ", pan tail".repeat(pans)).last_answer()
   expect answer.contains("1 coarse grain, 4 flakes, 3 specks. In all, 96 mg.\nIt's worn")
-}
-
-test "undo takes back a walk, a stake, a trough or a shaft, past anything free or refused" {
-  var game = play(7, "f4, stake, trench").game
-  slip = each("b3", "down", "build", "shaft", "stake")
-  if slip == "stake" { _ = game.answer("down") }
-  before = game
-  _ = game.answer(slip)
-  expect game.summer != before.summer
-
-  for line in ["look", "map", "notes", "help", "dance", "undo 2", "dig 50", "mine 50"] {
-    _ = game.answer(line)
-  }
-
-  expect game.answer("undo") == "You think better of it.\n{before.look()}"
-  expect game == Game { ..before, undo_point: none }
-  expect game.answer("undo") == narration.nothing_to_undo
-}
-
-test "work that tries the ground is final, whatever it finds, and so is the work before it" {
-  (before, work, found) = each(
-    ("f4", "pan", "It's rough"),
-    ("a2", "pan", "fine as flour"),
-    ("b3", "pan", "No color"),
-    ("f4", "trench", "the mother lode!"),
-    ("f3", "trench", "Barren rock"),
-    ("f4, stake", "dig 5", "by hand"),
-    ("f4, stake, build", "dig", "through the trough"),
-    ("b3, stake", "dig", "nothing to be had"),
-    ("f4, trench, stake, shaft", "mine", "from the ore"),
-  )
-  var game = play(7, before).game
-  expect game.answer(work).contains(found)
-
-  worked = game
-  expect game.answer("undo") == narration.nothing_to_undo
-  expect game == worked
-}
-
-// Generated orders seldom stake before they dig, find a vein or last a summer. These mostly do.
-fn likely_line(summer: Summer, edit rng: Rng) -> Text {
-  river = summer.field.river
-  veins = summer.field.veins
-  if veins.any(vein => vein.site == summer.you.site) and rng.below(3) > 0 {
-    return ["trench", "stake", "shaft", "mine {rng.between(1, 4)}"][rng.below(4)]
-  }
-
-  match rng.below(13) {
-    0 => river.label(rng.below(river.sites.size))
-    1 => ["up", "down"][rng.below(2)]
-    2 => "stake"
-    3 => "build"
-    4 | 5 => "dig {rng.between(1, 8)}"
-    6 => "trench"
-    7 => ["shaft", "mine 1"][rng.below(2)]
-    8 => river.label(veins[rng.below(veins.size)].site)
-    else => "pan {Patch.all[rng.below(3)].name}"
-  }
 }
 
 // The number that's printed before a word, or 0 if the word isn't there.
@@ -231,98 +173,6 @@ test "all summer, the player is told just what left the gravel and the veins" (
 
   expect game.ending().starts_with(autumn.report(spring, game.summer))
   expect not game.ending().lines().any(starts_with_unit)
-}
-
-// The model never undoes. It starts again in spring, and gives only the orders that were kept.
-test "a summer with slips taken back goes as it would have without them" (seed: u32, whim: u32) {
-  spring = Game(seed)
-  var game = copy spring, model = copy spring, rng = random.new(whim)
-  var kept = List<Text>(), slip_at: Size? = none
-  while not game.is_over() {
-    if rng.below(3) > 0 {
-      line = likely_line(game.summer, edit rng)
-      meals = model.summer.you.meals
-      expect game.answer(line) == model.answer(line)
-      if model.summer.you.meals < meals {
-        is_final = line.words().first() is some("pan" | "dig" | "trench" | "mine")
-        slip_at = if is_final { none } else { kept.size }
-      }
-
-      kept.push(line)
-    } else if slip_at.take() is some(at) {
-      kept.truncate(at)
-      model = copy spring
-      for line in kept { _ = model.answer(line) }
-      expect game.answer("undo") == "You think better of it.\n{model.answer("look")}"
-    } else {
-      before = game
-      expect game.answer("undo") == narration.nothing_to_undo and game == before
-    }
-
-    expect game.summer == model.summer
-  }
-
-  expect game.ending() == model.ending()
-}
-
-// What the player's advice calls each kind of work.
-table name_of(work: Work) -> Str {
-  :walk(_) => "a walk"
-  :pan(_)  => "a pan"
-  :stake   => "a stake"
-  :build   => "a trough"
-  :dig(_)  => "a dig"
-  :trench  => "a trench"
-  :shaft   => "a shaft"
-  :mine(_) => "mining"
-}
-
-fn sentences(text: Str) -> List<Text> {
-  text.lower_ascii().replace("\n", " ").split('.').map(sentence => "{sentence}")
-}
-
-// An offer to take back work covers every kind, unless its own sentence says which.
-fn offers_undo(text: Str, work: Work) -> Bool {
-  sentences(text).any(sentence => {
-    offer = sentence.cut_text("your last piece of work").1 else return false
-    if offer.cut_text("if it was").1 is some(kinds) { return kinds.contains(name_of(work)) }
-    not (offer.cut_text("never").1 is some(kinds) and kinds.contains(name_of(work)))
-  })
-}
-
-fn calls_final(text: Str, work: Work) -> Bool {
-  sentences(text)
-    .any(sentence => sentence.contains("is final") and sentence.contains(name_of(work)))
-}
-
-test "all summer, undo takes back just the work that the help and the refusal offer to" (
-  seed: u32,
-  whim: u32,
-) {
-  var game = Game(seed), rng = random.new(whim)
-  river = game.summer.field.river
-  help = game.answer("help")
-  refusal = game.answer("undo")
-  loop {
-    before = game.summer
-    order = orders.read(likely_line(before, edit rng), river)
-    _ = game.obey(order)
-    if game.is_over() { break }
-    :work(work) = action_for(order, river, before.you) else continue
-    if game.summer == before { continue }
-
-    var undone = copy game
-    answer = undone.answer("undo")
-    is_taken_back = undone.summer == before
-    expect offers_undo(help, work) == is_taken_back
-    expect offers_undo(refusal, work) == is_taken_back
-    expect calls_final(help, work) == not is_taken_back
-    if is_taken_back {
-      expect undone.answer("undo") == refusal
-    } else {
-      expect answer == refusal and undone == game
-    }
-  }
 }
 
 test "the status line counts the days, and what's left on the mule" {

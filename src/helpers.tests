@@ -1,6 +1,7 @@
 // What the other test files share. There are no tests here.
-import random
+import random { Rng }
 import ./chart { Marks }
+import ./deposit { Patch }
 import ./game { Game }
 import ./river { River, SiteId }
 import ./summer { Prospector, Summer }
@@ -19,6 +20,27 @@ pub fn Played.last_answer(self) -> Text { @answers[@answers.size - 1] }
 
 // All the answers and then autumn, with a blank line after each, as main prints them.
 pub fn Played.transcript(self) -> Text { "{@answers.join("\n\n")}\n\n{@game.ending()}" }
+
+// Generated orders seldom stake before they dig, find a vein or last a summer. These mostly do.
+pub fn likely_line(summer: Summer, edit rng: Rng) -> Text {
+  river = summer.field.river
+  veins = summer.field.veins
+  if veins.any(vein => vein.site == summer.you.site) and rng.below(3) > 0 {
+    return ["trench", "stake", "shaft", "mine {rng.between(1, 4)}"][rng.below(4)]
+  }
+
+  match rng.below(13) {
+    0 => river.label(rng.below(river.sites.size))
+    1 => ["up", "down"][rng.below(2)]
+    2 => "stake"
+    3 => "build"
+    4 | 5 => "dig {rng.between(1, 8)}"
+    6 => "trench"
+    7 => ["shaft", "mine 1"][rng.below(2)]
+    8 => river.label(veins[rng.below(veins.size)].site)
+    else => "pan {Patch.all[rng.below(3)].name}"
+  }
+}
 
 pub fn river_of(seed: u32) -> River {
   var rng = random.new(seed)

@@ -1,4 +1,4 @@
-// Whole seasons of trenching, mining and undoing, with the exact words that the owner asked for.
+// Whole seasons of trenching and mining, with the exact words that the owner asked for.
 import ./helpers { play }
 import ./narration
 
@@ -286,166 +286,6 @@ test "trenches on the last of the food" {
     633.0 g. You got 8% of that.
     It will just about settle your bill at the store.
     """)
-}
-
-test "a wrong turn is undone after a look at the map" {
-  told = play(0, "go a5, pan, go b3, map, undo, go g3, pan, notes, home").transcript()
-  expect told.contains("""
-    [Day 6 | at B3 | 139 meals | 3 stakes | nails for 2 troughs | pouch 562 mg]
-
-    You think better of it.
-    A5, on the Antler. The current slows around a wide bend, and drops what it
-    carries.
-      Up:   A6 (slow bend), or the fork to G1 (rapids)
-      Down: A4 (rapids)
-    [Day 3 | at A5 | 145 meals | 3 stakes | nails for 2 troughs | pouch 562 mg]
-    """)
-  expect told.contains("[Day 5 | at G3 | 141 meals |")
-  expect told.contains("You take home 562 mg of gold.")
-}
-
-const undo_refused = """
-  There's nothing to undo. You can take back only your last piece of work, and
-  never a pan, a trench, a dig or mining.
-  """
-
-// The lines that give the player's status, or turn an undo down.
-fn gist(told: Str) -> Text {
-  told.lines()
-    .filter(line => ["[Day ", "There's", "never", "That's"].any(start => line.starts_with(start)))
-    .join("\n")
-}
-
-test "undo goes back one piece of work, in either case and with no more words" {
-  told =
-    play(7, "undo, u, u, undo, undo, u, undo 2, UNDO, go f4, down, Undo, help, home").transcript()
-  expect gist(told) == """
-    {undo_refused}
-    [Day 1 | at A2 | 149 meals | 3 stakes | nails for 2 troughs | pouch 0 mg]
-    [Day 2 | at A3 | 148 meals | 3 stakes | nails for 2 troughs | pouch 0 mg]
-    [Day 1 | at A2 | 149 meals | 3 stakes | nails for 2 troughs | pouch 0 mg]
-    {undo_refused}
-    [Day 2 | at A3 | 148 meals | 3 stakes | nails for 2 troughs | pouch 0 mg]
-    That's no order I know. Type help for the list.
-    [Day 1 | at A2 | 149 meals | 3 stakes | nails for 2 troughs | pouch 0 mg]
-    [Day 5 | at F4 | 141 meals | 3 stakes | nails for 2 troughs | pouch 0 mg]
-    [Day 6 | at F3 | 140 meals | 3 stakes | nails for 2 troughs | pouch 0 mg]
-    [Day 5 | at F4 | 141 meals | 3 stakes | nails for 2 troughs | pouch 0 mg]
-    """
-}
-
-test "a stake and a trough that are undone leave nothing behind" {
-  told =
-    play(0, "go a5, stake, undo, dig, notes, stake, build, undo, dig 2, map, home").transcript()
-  expect told.contains("""
-    [Day 3 | at A5 | 146 meals | 3 stakes | nails for 2 troughs | pouch 0 mg]
-
-    You can only dig or build on a claim that you've staked.
-
-    Your notebook is empty. Pan some gravel first.
-    """)
-
-  expect told.contains("""
-    You think better of it.
-    A5, on the Antler. The current slows around a wide bend, and drops what it
-    carries. This is your claim.
-      Up:   A6 (slow bend), or the fork to G1 (rapids)
-      Down: A4 (rapids)
-    [Day 3 | at A5 | 145 meals | 2 stakes | nails for 2 troughs | pouch 0 mg]
-
-    You dig for 2 days, and wash 22.1 g by hand. Day by day: 11.3 g, 10.8 g.
-    [Day 5 | at A5 | 139 meals | 2 stakes | nails for 2 troughs | pouch 22.1 g]
-    """)
-  expect told.contains("\nA5+ slow bend ")
-}
-
-test "undoing a trough frees the last nails for a shaft" {
-  orders = "go a5, stake, build, dig 10, go g1, trench, stake, build, shaft, undo, shaft, "
-    + "mine 10, notes, home"
-  told = play(0, orders).transcript()
-  expect told.contains("""
-    You have no nails left for a shaft.
-
-    You think better of it.
-    G1, on the Grouse. White water scours a chute of bare boulders. This is your
-    claim. Your trench struck the mother lode.
-      Up:   G2 (gravel bar)
-      Down: A5 (slow bend)
-    [Day 18 | at G1 | 101 meals | 1 stake | nails for 1 trough | pouch 214.0 g]
-
-    After 3 days of blasting and timbering, your shaft is down to the ore.
-    [Day 21 | at G1 | 92 meals | 1 stake | nails for 0 troughs | pouch 214.0 g]
-    """)
-  expect told.contains("You take home 486.3 g of gold.")
-}
-
-test "a shaft is undone after free orders, a mistake and refused work" {
-  orders = "go f4, trench, stake, shaft, look, notes, dance, shaft, mine 50, up, undo, mine, "
-    + "build, dig 2, home"
-  told = play(7, orders).transcript()
-  expect told.contains("""
-    The stream begins here.
-
-    You think better of it.
-    F4, on the Fox. The current slows around a wide bend, and drops what it
-    carries. This is your claim. Your trench struck the mother lode.
-      Up:   only a spring
-      Down: F3 (bedrock ledge)
-    [Day 7 | at F4 | 137 meals | 2 stakes | nails for 2 troughs | pouch 4.0 g]
-
-    You can only mine where you've sunk a shaft.
-    """)
-  expect told.contains("You take home 86.2 g of gold.")
-}
-
-test "a pan makes a wrong turn final, and the help and the refusal both say so" {
-  told = play(0, "help, go a5, go b3, p, undo, look, home").transcript()
-  expect told.contains("\nundo             take back a slip, as told below     free\n")
-  expect told.contains("""
-    Undo takes back your last piece of work, if it was a walk, a stake, a trough
-    or a shaft. A pan, a trench, a dig or mining is final, as is all before it.
-    """)
-
-  status = "[Day 6 | at B3 | 139 meals | 3 stakes | nails for 2 troughs | pouch 0 mg]"
-  expect told.contains("{status}\n\n{undo_refused}\n\nB3, on the Bear.")
-  expect told.contains("{status}\n\nYou load the mule")
-}
-
-test "a dig of 40 days is final, though it found nothing" {
-  told = play(7, "go b1, stake, dig 40, undo, notes, home").transcript()
-  expect told.contains("""
-    [Day 42 | at B1 | 27 meals | 2 stakes | nails for 2 troughs | pouch 0 mg]
-
-    {undo_refused}
-
-    The latest pan from each patch:
-    Site  Ground      Head  Middle  Tail  Dug
-    B1+   gravel bar  -     -       -     0 mg
-    """)
-}
-
-test "trenches and mining are final, and stay in the notes" {
-  told = play(7, "go f3, trench, undo, up, trench, undo, stake, shaft, mine 2, undo, notes, home")
-    .transcript()
-  for pouch in ["0 mg", "4.0 g", "81.1 g"] {
-    expect told.contains("pouch {pouch}]\n\n{undo_refused}\n\n")
-  }
-
-  expect told.contains("""
-    F3    barren rock  -       -
-    F4+   mother lode  4.0 g   77.0 g
-    """)
-  expect told.contains("You take home 81.1 g of gold.")
-}
-
-test "undo is refused in the same words before any work, and after another undo" {
-  told = play(7, "undo, pan, u, undo, undo, u, u, undo, undo, help, home").transcript()
-  expect told.starts_with("{undo_refused}\n\nYou swirl")
-  for place in ["A1 | 149", "A2 | 148"] {
-    expect told.contains(
-      "at {place} meals | 3 stakes | nails for 2 troughs | pouch 62 mg]\n\n{undo_refused}\n\n"
-    )
-  }
 }
 
 test "three blank pans can hide a vein, and the help warns of it" {

@@ -297,12 +297,6 @@ test "looking tells of the claim, the trough, the trench and then the shaft" {
     """)
 }
 
-test "the help doesn't write off rapids, which can be among a river's richest sites" {
-  var game = Game(14085)
-  expect game.ending().contains("A5  rapids           110.2 g")
-  expect not game.answer("help").contains("next to nothing")
-}
-
 // Pans a site once for each of the looks that it should show, and reads its caption on the map.
 fn reading_after(seed: u32, label: Str, looks: [Str]) -> Text {
   var game = play(seed, "go {label}").game

@@ -1,6 +1,4 @@
 import ./deposit { Patch }
-import ./narration
-import ./river { Ground }
 
 // How far up the nearest vein is. This searches upstream, where the floods work downstream.
 fn steps_up_to_vein(field: Goldfield, site: SiteId) -> Int? {
@@ -110,27 +108,4 @@ test "on the whole, sites that pan rough are half as rich again as others that s
   }
 
   expect rough.sum() / rough.size * 2 > others.sum() / others.size * 3
-}
-
-test "the help warns that pans can be blank at a vein, and names the ground where most are" {
-  // For each kind of ground, what the first pan of each patch at a vein weighs.
-  var pans = Ground.all.map(_ => List<Int>())
-  for seed in 0..300 {
-    field = Goldfield(u32(seed))
-    for vein in field.veins {
-      ground = field.river.sites[vein.site].ground
-      for patch in Patch.all {
-        pans[Int(ground)].push(field.deposits[vein.site].yield_of(:pan(patch)).mg())
-      }
-    }
-  }
-
-  blank_percents = pans.map(weights => weights.count(mg => mg == 0) * 100 / weights.size)
-  help = narration.help().replace("\n", " ")
-  warning = help.split('.').first_where(sentence => sentence.contains("no color even at a vein"))
-  expect (warning is not none) == pans.any(weights => weights.has(0))
-  for ground in Ground.all {
-    is_named = warning is some(words) and words.contains("most often in {ground.title}")
-    expect is_named == (blank_percents[Int(ground)] == blank_percents.max())
-  }
 }

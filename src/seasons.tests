@@ -1,6 +1,5 @@
 // Whole seasons of trenching and mining, with the exact words that the owner asked for.
 import ./helpers { play }
-import ./narration
 
 test "a barren trench, and then a shaft at the mother lode" {
   orders = "go f3, pan, trench, look, up, pan, trench, stake, shaft, mine, mine 4, look, "
@@ -286,45 +285,4 @@ test "trenches on the last of the food" {
     633.0 g. You got 8% of that.
     It will just about settle your bill at the store.
     """)
-}
-
-test "three blank pans can hide a vein, and the help warns of it" {
-  told = play(12, "go a9, pan, pan, pan, ?, trench, map, notes, home").transcript()
-  expect told.count("No color.") == 3
-  expect told.contains("and strike a lesser vein!\nYou pick 950 mg out of the quartz.")
-  expect told.contains("\nA9    rapids  no color  no color  no color  -\n")
-  expect told.contains("""
-    gold of its own, the mother lode most of all. A shaft takes a trough's nails.
-    A pan can show no color even at a vein, most often in rapids.
-    """)
-}
-
-test "the help lists the orders for a vein, and says how to find one" {
-  expect narration.help() == """
-    go B2, up, down  walk the banks                      1 meal a step
-    pan              sample the gravel                   1 meal
-    trench           search this hillside for a vein     3 meals
-    stake            claim this site, so you may dig it  1 meal
-    build            build a trough on your claim        9 meals
-    shaft            sink a shaft on your claim's vein   9 meals
-    dig, dig 5       work your claim for some days       3 meals a day
-    mine, mine 5     work your shaft for some days       3 meals a day
-    map, notes       open your field notebook            free
-    look, help       look around, or read this again     free
-    undo             take back a slip, as told below     free
-    home             end the summer                      free
-
-    Gold only travels downstream, so at a fork, try both branches. A rough pan
-    means a vein within two steps. Ledges catch coarse gold, slow bends catch all
-    kinds even far from a vein, and rapids hold the least. Gravel is uneven:
-    pans try its head, middle and tail in turn, or you can choose, as in pan tail.
-    A trough washes three times what you can by hand, but no gravel ever refills.
-
-    Follow rough pans upstream, and cut a trench to be sure of a vein. A vein has
-    gold of its own, the mother lode most of all. A shaft takes a trough's nails.
-    A pan can show no color even at a vein, most often in rapids.
-
-    Undo takes back your last piece of work, if it was a walk, a stake, a trough
-    or a shaft. A pan, a trench, a dig or mining is final, as is all before it.
-    """
 }

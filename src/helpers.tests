@@ -80,3 +80,10 @@ pub fn average_over<E>(rivers: Int, score: fn(u32) -> Int fails E) -> Int {
   for seed in 0..rivers { total += score(u32(seed)) }
   total / rivers
 }
+
+// The number that's printed before a word, or 0 if the word isn't there.
+pub fn number_before(word: Str, answer: Str) -> Int {
+  words = answer.words().list()
+  at = words.find_where(each => each.starts_with(word)) else return 0
+  words[at - 1].replace(",", "").to_int() else panic("a number comes first")
+}

@@ -1,5 +1,5 @@
 import ./deposit { Patch }
-import ./helpers { marks_at }
+import ./helpers { marks_at, play }
 
 fn with_trough_at(summer: Summer, site: SiteId) -> Summer {
   set_up_at(summer, Stop { site, setup: [:build], day: :dig(1) })
@@ -203,4 +203,45 @@ test "hindsight goes first to whichever is nearer the mouth, and stakes a shared
   (seed, claims) = each((0, "A5 G1"), (15, "A5 B4"), (7, "F4"))
   knowing = hindsight(Summer(u32(seed)))
   expect knowing.you.claims.map(site => knowing.field.river.label(site)).join(" ") == claims
+}
+
+test "hindsight's own summer, with the last meals spent on pans" {
+  orders = "go a5, stake, build, dig 17, go g1, trench, stake, shaft, mine 23, trench, "
+    + "shaft, mine, notes, pan, pan"
+  told = play(0, orders).transcript()
+  expect told.contains("""
+    You mine for 23 days, and crush 380.9 g from the ore. Day by day: 41.8 g,
+    37.6 g, 33.8 g, 30.4 g, 27.4 g, 24.7 g, 22.2 g, 20.0 g, 18.0 g, 16.2 g,
+    14.5 g, 13.1 g, 11.8 g, 10.6 g, 9.5 g, 8.6 g, 7.7 g, 6.9 g, 6.3 g, 5.6 g,
+    5.1 g, 4.5 g, 4.1 g.
+    [Day 51 | at G1 | 2 meals | 1 stake | nails for 0 troughs | pouch 640.4 g]
+
+    You've already cut a trench here.
+
+    You already have a shaft here.
+
+    Too few meals. You have food for 2 steps or pans, or 0 days of heavy work.
+    """)
+
+  expect told.contains("""
+    Site               In spring  You took  Still there
+    G1+ mother lode      422.4 g   385.1 g       37.3 g
+    A8  lesser vein       96.0 g      0 mg       96.0 g
+    C3  lesser vein      153.6 g      0 mg      153.6 g
+    D4  lesser vein      166.4 g      0 mg      166.4 g
+    A5# slow bend        285.3 g   255.3 g       30.0 g
+    C3  bedrock ledge    137.4 g      0 mg      137.4 g
+    A1  bedrock ledge     82.0 g      0 mg       82.0 g
+    D4  gravel bar        79.6 g      0 mg       79.6 g
+    A2  bedrock ledge     73.9 g      0 mg       73.9 g
+    D1  slow bend         65.8 g      0 mg       65.8 g
+    G1+ rapids            61.6 g    472 mg       61.2 g
+    Everywhere else      323.3 g      0 mg      323.3 g
+    The whole river    1,947.8 g   640.8 g    1,306.9 g
+
+    You take home 640.8 g of gold.
+    With this map in spring, a shaft at G1 and a trough at A5 would have yielded
+    640.4 g. You got 100% of that.
+    You read that river like a book. They'll name it after you.
+    """)
 }

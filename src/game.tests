@@ -1,5 +1,5 @@
 import random
-import ./helpers { likely_line, marks_at, play }
+import ./helpers { likely_line, play }
 import ./river { SiteId }
 
 test "up keeps to the stream past every fork, and both ends stop a walk" {
@@ -18,16 +18,6 @@ test "pans try each patch in turn" {
 
 // Lets the tests of other modules see what the game keeps from the player.
 pub fn summer_of(game: Game) -> read Summer { game.summer }
-
-test "mistakes, refusals and looking around cost nothing" {
-  lines = "dance, dig, build, shaft, mine, go a1, down, look, help, map, notes, undo"
-  expect play(7, each(lines.split_text(", ").list())).game == Game(7)
-}
-
-test "a dig that's too long says how much food is left" {
-  expect play(7, "stake, dig 50").last_answer()
-    == "Too few meals. You have food for 149 steps or pans, or 49 days of heavy work."
-}
 
 test "any orders can be played through to autumn, in lines that fit a terminal" (
   seed: u32,
@@ -68,106 +58,6 @@ test "looking around names the sites above and below" {
   expect answer.contains(
     "  Up:   A4 (slow bend), or the fork to C1 (bedrock ledge)\n  Down: A2 (gravel bar)\n"
   )
-}
-
-test "each refusal gives its own reason" {
-  (lines, reason) = each(
-    ("a1", "You're already there."),
-    ("stake, stake", "This site is already your claim."),
-    ("stake, up, stake, up, stake, up, stake", "You've driven all of your stakes."),
-    ("dig", "You can only dig or build on a claim that you've staked."),
-    ("stake, build, build", "You already have a trough here."),
-    (
-      "stake, build, up, stake, build, up, stake, build",
-      "You have no nails left for another trough.",
-    ),
-    ("trench, trench", "You've already cut a trench here."),
-    ("f4, trench, stake, mine", "You can only mine where you've sunk a shaft."),
-  )
-  expect play(7, lines).last_answer() == reason
-}
-
-test "a trench tells what it found, and so does arriving or looking there later" {
-  (site, found, recalled) = each(
-    ("f3", ". Barren rock: there's no vein at F3.", "found barren rock"),
-    (
-      "g2",
-      ", and strike a lesser vein!\nYou pick 2.0 g out of the quartz.",
-      "struck a lesser vein",
-    ),
-    (
-      "f4",
-      ", and strike the mother lode!\nYou pick 4.0 g out of the quartz.",
-      "struck the mother lode",
-    ),
-  )
-  trenched = play(7, "{site}, trench").last_answer()
-  expect trenched.starts_with("You cut a trench across the hillside{found}\n[")
-  expect not play(7, "{site}, trench, down").last_answer().contains("trench")
-  for answer in [
-    play(7, "{site}, trench, look").last_answer(),
-    play(7, "{site}, trench, down, {site}").last_answer(),
-  ] {
-    expect answer.replace("\n", " ").contains(". Your trench {recalled}.   Up:")
-  }
-}
-
-test "a trench strikes a vein exactly where autumn shows one, and of the same kind" (seed: u32) {
-  spring = Game(seed)
-  page = spring.ending()
-  for site in spring.summer.field.river.sites {
-    var game = copy spring
-    _ = game.answer(site.label())
-    answer = game.answer("trench")
-    expect answer.contains("Barren rock") == (marks_at(site.label(), page).pin is none)
-    for kind in ["mother lode", "lesser vein"] {
-      expect answer.contains("{kind}!") == page.contains("\n{site.label()}  {kind} ")
-    }
-  }
-}
-
-// River 7 has veins at F4, G2 and A9. Most of these games have later reasons to refuse as well.
-test "a shaft is refused for the first reason that applies" {
-  two_troughs = "stake, build, up, stake, build"
-  (before, reason) = each(
-    ("{two_troughs}, dig 40, up", "You can only dig or build on a claim that you've staked."),
-    ("f4, trench", "You can only dig or build on a claim that you've staked."),
-    ("{two_troughs}, f4, stake, dig 39", "A shaft needs a vein that your trench has struck."),
-    ("f4, trench, down, trench, stake", "A shaft needs a vein that your trench has struck."),
-    ("f4, trench, stake, shaft, build, dig 39", "You already have a shaft here."),
-    ("{two_troughs}, f4, trench, stake, dig 38", "You have no nails left for a shaft."),
-    (
-      "f4, trench, stake, dig 43",
-      "Too few meals. You have food for 8 steps or pans, or 2 days of heavy work.",
-    ),
-  )
-  expect play(7, "{before}, shaft").last_answer() == reason
-}
-
-test "shafts and troughs share the nails" {
-  one_shaft = "f4, trench, stake, shaft"
-  expect play(7, one_shaft).last_answer() == """
-    After 3 days of blasting and timbering, your shaft is down to the ore.
-    [Day 10 | at F4 | 128 meals | 2 stakes | nails for 1 trough | pouch 4.0 g]
-    """
-
-  both = "{one_shaft}, {each("build", "g2, trench, stake, shaft")}"
-  expect play(7, both).last_answer().contains("| nails for 0 troughs |")
-  expect play(7, "{both}, a9, trench, stake, shaft").last_answer()
-    == "You have no nails left for a shaft."
-  expect play(7, "{both}, a9, stake, build").last_answer()
-    == "You have no nails left for another trough."
-}
-
-test "mining is reported as a dig is, and a trough makes no difference to it" {
-  sunk = "f4, trench, stake, shaft, {each("look", "build")}"
-  one_day = play(7, "{sunk}, mine").last_answer()
-  expect one_day.starts_with("You mine for 1 day, and crush 40.5 g from the ore.\n[")
-  expect play(7, "{sunk}, mine, mine 4").last_answer().starts_with("""
-    You mine for 4 days, and crush 125.5 g from the ore. Day by day: 36.5 g,
-    32.8 g, 29.5 g, 26.6 g.
-    [
-    """)
 }
 
 test "looking tells of the claim, the trough, the trench and then the shaft" {

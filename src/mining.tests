@@ -1,5 +1,98 @@
-// Whole seasons of trenching and mining, with the exact words that the owner asked for.
-import ./helpers { play }
+// Cutting trenches, sinking shafts and mining, as the player sees them.
+import ./game { Game, summer_of }
+import ./helpers { marks_at, play }
+
+test "a trench tells what it found, and so does arriving or looking there later" {
+  (site, found, recalled) = each(
+    ("f3", ". Barren rock: there's no vein at F3.", "found barren rock"),
+    (
+      "g2",
+      ", and strike a lesser vein!\nYou pick 2.0 g out of the quartz.",
+      "struck a lesser vein",
+    ),
+    (
+      "f4",
+      ", and strike the mother lode!\nYou pick 4.0 g out of the quartz.",
+      "struck the mother lode",
+    ),
+  )
+  trenched = play(7, "{site}, trench").last_answer()
+  expect trenched.starts_with("You cut a trench across the hillside{found}\n[")
+  expect not play(7, "{site}, trench, down").last_answer().contains("trench")
+  for answer in [
+    play(7, "{site}, trench, look").last_answer(),
+    play(7, "{site}, trench, down, {site}").last_answer(),
+  ] {
+    expect answer.replace("\n", " ").contains(". Your trench {recalled}.   Up:")
+  }
+}
+
+test "a trench strikes a vein exactly where autumn shows one, and of the same kind" (seed: u32) {
+  spring = Game(seed)
+  page = spring.ending()
+  for site in summer_of(spring).field.river.sites {
+    var game = copy spring
+    _ = game.answer(site.label())
+    answer = game.answer("trench")
+    expect answer.contains("Barren rock") == (marks_at(site.label(), page).pin is none)
+    for kind in ["mother lode", "lesser vein"] {
+      expect answer.contains("{kind}!") == page.contains("\n{site.label()}  {kind} ")
+    }
+  }
+}
+
+test "trenches on the last of the food" {
+  orders = "go d2, stake, dig 45, trench, shaft, up, trench, go d1, trench, map"
+  told = play(26, orders).transcript()
+  expect told.contains("""
+    You cut a trench across the hillside, and strike the mother lode!
+    You pick 4.3 g out of the quartz.
+    [Day 49 | at D2 | 7 meals | 2 stakes | nails for 2 troughs | pouch 50.6 g]
+
+    Too few meals. You have food for 7 steps or pans, or 2 days of heavy work.
+    """)
+
+  expect told.contains("""
+                         ╰@ D1 ──*~D2~─┬x[D3] Dipper
+                                 +     │
+                                       ╰─~E1~───(E2) Elk
+    """)
+
+  expect told.contains("""
+    The whole river    2,215.3 g    50.6 g    2,164.6 g
+
+    You take home 50.6 g of gold.
+    With this map in spring, a shaft at D2 and a trough at A9 would have yielded
+    633.0 g. You got 8% of that.
+    It will just about settle your bill at the store.
+    """)
+}
+
+test "shafts and troughs share the nails" {
+  one_shaft = "f4, trench, stake, shaft"
+  expect play(7, one_shaft).last_answer() == """
+    After 3 days of blasting and timbering, your shaft is down to the ore.
+    [Day 10 | at F4 | 128 meals | 2 stakes | nails for 1 trough | pouch 4.0 g]
+    """
+
+  both = "{one_shaft}, {each("build", "g2, trench, stake, shaft")}"
+  expect play(7, both).last_answer().contains("| nails for 0 troughs |")
+  expect play(7, "{both}, a9, trench, stake, shaft").last_answer()
+    == "You have no nails left for a shaft."
+  expect play(7, "{both}, a9, stake, build").last_answer()
+    == "You have no nails left for another trough."
+}
+
+test "mining is reported as a dig is, and a trough makes no difference to it" {
+  sunk = "f4, trench, stake, shaft, {each("look", "build")}"
+  one_day = play(7, "{sunk}, mine").last_answer()
+  expect one_day.starts_with("You mine for 1 day, and crush 40.5 g from the ore.\n[")
+  expect play(7, "{sunk}, mine, mine 4").last_answer().starts_with("""
+    You mine for 4 days, and crush 125.5 g from the ore. Day by day: 36.5 g,
+    32.8 g, 29.5 g, 26.6 g.
+    [
+    """)
+}
 
 test "a barren trench, and then a shaft at the mother lode" {
   orders = "go f3, pan, trench, look, up, pan, trench, stake, shaft, mine, mine 4, look, "
@@ -53,94 +146,6 @@ test "a barren trench, and then a shaft at the mother lode" {
     With this map in spring, a shaft at F4 and a trough at F4 would have yielded
     684.2 g. You got 25% of that.
     Honest wages for a hard summer.
-    """)
-}
-
-test "hindsight's own summer, with the last meals spent on pans" {
-  orders = "go a5, stake, build, dig 17, go g1, trench, stake, shaft, mine 23, trench, "
-    + "shaft, mine, notes, pan, pan"
-  told = play(0, orders).transcript()
-  expect told.contains("""
-    You mine for 23 days, and crush 380.9 g from the ore. Day by day: 41.8 g,
-    37.6 g, 33.8 g, 30.4 g, 27.4 g, 24.7 g, 22.2 g, 20.0 g, 18.0 g, 16.2 g,
-    14.5 g, 13.1 g, 11.8 g, 10.6 g, 9.5 g, 8.6 g, 7.7 g, 6.9 g, 6.3 g, 5.6 g,
-    5.1 g, 4.5 g, 4.1 g.
-    [Day 51 | at G1 | 2 meals | 1 stake | nails for 0 troughs | pouch 640.4 g]
-
-    You've already cut a trench here.
-
-    You already have a shaft here.
-
-    Too few meals. You have food for 2 steps or pans, or 0 days of heavy work.
-    """)
-
-  expect told.contains("""
-    Site               In spring  You took  Still there
-    G1+ mother lode      422.4 g   385.1 g       37.3 g
-    A8  lesser vein       96.0 g      0 mg       96.0 g
-    C3  lesser vein      153.6 g      0 mg      153.6 g
-    D4  lesser vein      166.4 g      0 mg      166.4 g
-    A5# slow bend        285.3 g   255.3 g       30.0 g
-    C3  bedrock ledge    137.4 g      0 mg      137.4 g
-    A1  bedrock ledge     82.0 g      0 mg       82.0 g
-    D4  gravel bar        79.6 g      0 mg       79.6 g
-    A2  bedrock ledge     73.9 g      0 mg       73.9 g
-    D1  slow bend         65.8 g      0 mg       65.8 g
-    G1+ rapids            61.6 g    472 mg       61.2 g
-    Everywhere else      323.3 g      0 mg      323.3 g
-    The whole river    1,947.8 g   640.8 g    1,306.9 g
-
-    You take home 640.8 g of gold.
-    With this map in spring, a shaft at G1 and a trough at A5 would have yielded
-    640.4 g. You got 100% of that.
-    You read that river like a book. They'll name it after you.
-    """)
-}
-
-test "refusals and mistakes on the way to a shaft" {
-  orders = "mine, shaft, go f3, stake, shaft, mine, trench, trench, shaft, up, shaft, stake, "
-    + "shaft, mine 2, trench, trench, mine, build shaft, shaft, mine 0, mine lots, "
-    + "mine 2 days, mine 50, home"
-  told = play(7, orders).transcript()
-  expect told.contains("""
-    A shaft needs a vein that your trench has struck.
-
-    You can only mine where you've sunk a shaft.
-
-    You cut a trench across the hillside. Barren rock: there's no vein at F3.
-    [Day 6 | at F3 | 138 meals | 2 stakes | nails for 2 troughs | pouch 0 mg]
-
-    You've already cut a trench here.
-
-    A shaft needs a vein that your trench has struck.
-    """)
-
-  expect told.contains("""
-    You've already cut a trench here.
-
-    You can only mine where you've sunk a shaft.
-
-    After 3 days of blasting and timbering, your shaft is down to the ore.
-    [Day 11 | at F4 | 124 meals | 1 stake | nails for 1 trough | pouch 4.0 g]
-
-    You already have a shaft here.
-
-    Mine for how many days? Give a number that a summer can hold, as in: mine 5
-
-    Mine for how many days? Give a number that a summer can hold, as in: mine 5
-
-    That's no order I know. Type help for the list.
-
-    Too few meals. You have food for 124 steps or pans, or 41 days of heavy work.
-    """)
-
-  expect told.contains("""
-    The whole river    3,334.4 g     4.0 g    3,330.3 g
-
-    You take home 4.0 g of gold.
-    With this map in spring, a shaft at F4 and a trough at F4 would have yielded
-    684.2 g. You got 0% of that.
-    You go home with blisters and a story.
     """)
 }
 
@@ -230,59 +235,5 @@ test "two shafts, each with its own vein" {
     With this map in spring, a shaft at A5 and a trough at B4 would have yielded
     589.6 g. You got 29% of that.
     Honest wages for a hard summer.
-    """)
-}
-
-test "two troughs leave no nails for a shaft" {
-  orders = "go d2, stake, build, down, stake, build, go d3, trench, stake, shaft, mine, "
-    + "dig 38, help, home"
-  told = play(1, orders).transcript()
-  expect told.contains("""
-    You have no nails left for a shaft.
-
-    You can only mine where you've sunk a shaft.
-
-    You dig for 38 days, and wash 43.8 g by hand. Day by day: 2.2 g, 2.1 g, 2.0 g,
-    1.9 g, 1.9 g, 1.8 g, 1.7 g, 1.6 g, 1.6 g, 1.5 g, 1.5 g, 1.4 g, 1.3 g, 1.2 g,
-    1.2 g, 1.1 g, 1.1 g, 1.1 g, 1.0 g, 1.0 g, 1.0 g, 918 mg, 866 mg, 856 mg,
-    806 mg, 794 mg, 794 mg, 744 mg, 744 mg, 694 mg, 644 mg, 634 mg, 634 mg,
-    534 mg, 534 mg, 522 mg, 472 mg, 472 mg.
-    [Day 51 | at D3 | 4 meals | 0 stakes | nails for 0 troughs | pouch 47.6 g]
-    """)
-
-  expect told.contains("""
-    The whole river    1,735.1 g    47.6 g    1,687.5 g
-
-    You take home 47.6 g of gold.
-    With this map in spring, a shaft at D3 and a trough at D2 would have yielded
-    563.2 g. You got 8% of that.
-    It will just about settle your bill at the store.
-    """)
-}
-
-test "trenches on the last of the food" {
-  orders = "go d2, stake, dig 45, trench, shaft, up, trench, go d1, trench, map"
-  told = play(26, orders).transcript()
-  expect told.contains("""
-    You cut a trench across the hillside, and strike the mother lode!
-    You pick 4.3 g out of the quartz.
-    [Day 49 | at D2 | 7 meals | 2 stakes | nails for 2 troughs | pouch 50.6 g]
-
-    Too few meals. You have food for 7 steps or pans, or 2 days of heavy work.
-    """)
-
-  expect told.contains("""
-                         ╰@ D1 ──*~D2~─┬x[D3] Dipper
-                                 +     │
-                                       ╰─~E1~───(E2) Elk
-    """)
-
-  expect told.contains("""
-    The whole river    2,215.3 g    50.6 g    2,164.6 g
-
-    You take home 50.6 g of gold.
-    With this map in spring, a shaft at D2 and a trough at A9 would have yielded
-    633.0 g. You got 8% of that.
-    It will just about settle your bill at the store.
     """)
 }

@@ -1,3 +1,4 @@
+// Autumn's map, ledger and reckoning, and the summer that the player is measured against.
 import ./deposit { Patch }
 import ./helpers { marks_at, play }
 

@@ -1,3 +1,4 @@
+// How the river is drawn. What's marked on it is in notebook.tests and autumn.tests.
 import ./helpers { river_of }
 
 // Follows the drawn water from a site's label, as an eye would, to the next label downstream.

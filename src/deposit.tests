@@ -1,3 +1,4 @@
+// The share of one site's gravel that each washing takes.
 import random
 
 fn deposit_of(placed: Gold, seed: u32) -> Deposit {

@@ -1,3 +1,4 @@
+// How the floods spread one vein's gold down its course.
 import random
 
 fn trail_over(grounds: [Ground], seed: u32) -> List<Gold> {

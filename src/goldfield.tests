@@ -1,3 +1,4 @@
+// Where the veins lie, and the gold and the clues that they leave in the gravel.
 import ./deposit { Patch }
 
 // How far up the nearest vein is. This searches upstream, where the floods work downstream.

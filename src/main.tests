@@ -1,4 +1,4 @@
-// These tests run the real main on a simulated machine.
+// How a summer starts, reads its input and ends. These run the real main on a simulated machine.
 import server/scenarios { becomes_true, run_command, start_command }
 import ./helpers
 

@@ -1,3 +1,4 @@
+// Reading a line. That every spelling of an order does the same is in game.tests.
 import ./helpers { river_of }
 
 fn order(line: Str) -> Order { read(line, river_of(7)) }

@@ -1,3 +1,4 @@
+// The shape of the river, and the length of a walk.
 import ./helpers { river_of }
 
 test "every site drains to the mouth, and is found by its label" (seed: u32) {

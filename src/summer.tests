@@ -1,3 +1,4 @@
+// The rules of work, without the words that the player is told.
 import ./helpers { left_mg, walk_to }
 
 fn after(works: [Work]) -> Summer {

@@ -24,6 +24,21 @@ test "the last meal ends the summer before it can be undone" with scenarios {
   })
 }
 
+test "a shaft that eats the last meal ends the summer, and no more is read" with scenarios {
+  with_game(() => {
+    ran = run_command("--seed 0", input: "go g1\ntrench\nstake\ndig 44\nshaft\nundo\nlook\n")
+    expect ran.exit_code == 0 and ran.stdout.contains("""
+      [Day 49 | at G1 | 9 meals | 2 stakes | nails for 2 troughs | pouch 53.6 g]
+
+      After 3 days of blasting and timbering, your shaft is down to the ore.
+      That was the last of your provisions. It's time to go home.
+
+      AUTUMN
+      """)
+    expect ran.stdout.contains("You take home 53.6 g of gold.")
+  })
+}
+
 test "nothing is printed but the opening, the answers and the ending" with scenarios {
   orders = "f4, pan, dig, stake, dig 2, dance, map, home"
   told = helpers.play(7, orders).transcript()
@@ -64,6 +79,43 @@ test "a summer of short forms is printed just as it is with the long ones" with 
   })
 }
 
+test "mistakes get advice, and blank lines, spaces and capitals are passed over" with scenarios {
+  input = "go\ngo z9\ngo a1 a2\npan 3\npan head tail\ndig 0\ndig -1\ndig 1.5\ndig 5 days\n"
+    + "stake a2\n\n   \nF4\n  PAN   Middle \np\np\np\nnotes\nhome\n"
+  advice = "Go where? Name a site on the map, as in: go B2\n\n".repeat(3)
+    + "Pan the head, the middle or the tail of the gravel, or just type pan.\n\n"
+    + "That's no order I know. Type help for the list.\n\n"
+    + "Dig for how many days? Give a number that a summer can hold, as in: dig 5\n\n".repeat(3)
+    + "That's no order I know. Type help for the list.\n\n".repeat(2)
+  with_game(() => {
+    ran = run_command("--seed 7", input: input)
+    expect ran.exit_code == 0 and ran.stdout.contains("pouch 0 mg]\n\n{advice}F4, on the Fox.")
+    expect ran.stdout.contains("pouch 0 mg]\n\nYou swirl gravel from the middle ")
+    expect ran.stdout.contains("""
+      [Day 7 | at F4 | 137 meals | 3 stakes | nails for 2 troughs | pouch 5.3 g]
+
+      The latest pan from each patch:
+      Site  Ground     Head           Middle        Tail           Dug
+      F4    slow bend  1926 mg rough  336 mg rough  1132 mg rough  -
+      """)
+  })
+}
+
+test "lines may end in CR LF, and the last needn't end at all" with scenarios {
+  input = "go a5\r\ntrench\r\nstake\r\nshaft\r\nmine 20\r\ngo b4\r\nstake\r\ndig 10\r\nlook"
+  with_game(() => {
+    ran = run_command("--seed 15", input: input)
+    expect ran == run_command("--seed 15", input: input.replace("\r", "") + "\n")
+    expect ran.exit_code == 0 and ran.stdout.contains("""
+        Down: B3 (gravel bar)
+      [Day 41 | at B4 | 36 meals | 1 stake | nails for 1 trough | pouch 406.9 g]
+
+      AUTUMN
+      """)
+    expect ran.stdout.contains("589.6 g. You got 69% of that.\nA good season.")
+  })
+}
+
 test "each line is answered before the next is typed" with scenarios {
   with_game(() => {
     process = start_command("", has_terminal: true)
@@ -78,5 +130,8 @@ test "each line is answered before the next is typed" with scenarios {
 
 test "a seed that's out of range is refused" with scenarios {
   seed = each("-1", "4294967296", "gold")
-  with_game(() => { expect run_command("--seed {seed}").exit_code == 2 })
+  with_game(() => {
+    ran = run_command("--seed {seed}")
+    expect ran.exit_code == 2 and ran.stdout == "" and ran.stderr.contains("seed")
+  })
 }

@@ -237,3 +237,26 @@ test "two shafts, each with its own vein" {
     Honest wages for a hard summer.
     """)
 }
+
+test "the longest spell of mining leaves one meal, and is final" {
+  orders = "go a5, trench, stake, shaft, mine 45, mine 44, undo, mine, notes, home"
+  told = play(15, orders).transcript()
+  expect told.contains("""
+    Too few meals. You have food for 133 steps or pans, or 44 days of heavy work.
+
+    You mine for 44 days, and crush 338.5 g from the ore. Day by day: 34.2 g,
+    30.7 g, 27.7 g, 24.9 g, 22.4 g, 20.2 g, 18.1 g, 16.3 g, 14.7 g, 13.2 g,
+    11.9 g, 10.7 g, 9.6 g, 8.7 g, 7.8 g, 7.0 g, 6.3 g, 5.7 g, 5.1 g, 4.6 g, 4.1 g,
+    3.7 g, 3.3 g, 3.0 g, 2.7 g, 2.4 g, 2.2 g, 2.0 g, 1.8 g, 1.6 g, 1.4 g, 1.3 g,
+    1.1 g, 1.0 g, 950 mg, 850 mg, 750 mg, 700 mg, 650 mg, 550 mg, 500 mg, 450 mg,
+    400 mg, 350 mg.
+    [Day 51 | at A5 | 1 meal | 2 stakes | nails for 1 trough | pouch 342.0 g]
+
+    There's nothing to undo. You can take back only your last piece of work, and
+    never a pan, a trench, a dig or mining.
+
+    Too few meals. You have food for 1 step or pan, or 0 days of heavy work.
+    """)
+  expect told.contains("\nA5+   mother lode  3.4 g   338.5 g\n")
+  expect told.contains("\nA5+ mother lode      345.6 g   342.0 g        3.6 g\n")
+}

@@ -121,3 +121,40 @@ test "two troughs leave no nails for a shaft" {
     It will just about settle your bill at the store.
     """)
 }
+
+test "refusals on the way to the last stake, with orders in their other spellings" {
+  orders = "down, go a1, stake, claim, build trough, build, up, stake claim, up, claim, up, "
+    + "stake, dig, map, notebook, go home"
+  told = play(7, orders).transcript()
+  expect told.starts_with("""
+    Only the sea lies below. Type home to leave.
+
+    You're already there.
+
+    You drive a stake and carve your name on it. A1 is yours to dig.
+    [Day 1 | at A1 | 149 meals | 2 stakes | nails for 2 troughs | pouch 0 mg]
+
+    This site is already your claim.
+
+    After 3 days of sawing and hammering, water runs down your trough.
+    [Day 4 | at A1 | 140 meals | 2 stakes | nails for 1 trough | pouch 0 mg]
+
+    You already have a trough here.
+    """)
+
+  expect told.contains("""
+    [Day 7 | at A4 | 135 meals | 0 stakes | nails for 1 trough | pouch 0 mg]
+
+    You've driven all of your stakes.
+
+    You can only dig or build on a claim that you've staked.
+    """)
+
+  expect told.contains("""
+    A1#   bedrock ledge  -     -       -     -
+    A2+   gravel bar     -     -       -     -
+    A3+   slow bend      -     -       -     -
+
+    You load the mule and turn for home.
+    """)
+}

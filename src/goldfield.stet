@@ -229,7 +229,7 @@ pub spec fn Goldfield.rock_pays(
 
 pub spec fn Goldfield.mines_at_most(self, site: Int, gold: Gold) -> Bool {
   every vein in @veins {
-    if vein.site == site { vein.pay(:shaft, 0) <= gold.weight() }
+    if vein.site == site { vein.pay(:mining, 0) <= gold.weight() }
   }
 }
 

@@ -6,7 +6,7 @@ import ./goldfield { Rock }
 import ./river { Ground, River, SiteId }
 import ./summer {
   Prospector, Refusal, Sample, Trench, Work, build_days, heavy_day_meals, packed_meals,
-  packed_stakes, packed_troughs, shaft_days, trench_days,
+  packed_nail_bags, packed_stakes, shaft_days, trench_days,
 }
 
 const punctuation = ascii_set(".,")
@@ -36,7 +36,7 @@ pub fn opening(seed: u32) -> Text {
       Somewhere in these hills are a few veins of gold, and floods have been
       carrying their grains downstream for ages. You have one summer to find where
       it lies. Your mule carries {packed_meals} meals, {packed_stakes} claim stakes and the nails for
-      {packed_troughs} troughs. Every meal that you eat while looking is one you can't eat while digging.
+      {packed_nail_bags} troughs. Every meal that you eat while looking is one you can't eat while digging.
       """.replace("\n", " ")
   )
 }
@@ -72,13 +72,12 @@ pub fn help() -> Text {
 }
 
 pub fn status(river: River, you: Prospector) -> Text {
-  troughs_left = you.nails_left().with_noun("trough", "troughs")
   parts = [
     "Day {you.half_days / 2 + 1}",
     "at {river.label(you.site)}",
     you.meals.with_noun("meal", "meals"),
     (packed_stakes - you.claims.size).with_noun("stake", "stakes"),
-    "nails for {troughs_left}",
+    "nails for {you.nail_bags_left().with_noun("trough", "troughs")}",
     "pouch {weight(you.pouch_mg())}",
   ]
   "[{parts.join(" | ")}]"
@@ -208,7 +207,7 @@ pub fn refusal(reason: Refusal, you: Prospector) -> Text {
     :out_of_stakes => "You've driven all of your stakes."
     :not_staked => "You can only dig or build on a claim that you've staked."
     :already_built => "You already have a trough here."
-    :out_of_nails => "You have no nails left for another trough."
+    :no_nails_for_trough => "You have no nails left for another trough."
     :already_trenched => "You've already cut a trench here."
     :not_struck => "A shaft needs a vein that your trench has struck."
     :already_sunk => "You already have a shaft here."

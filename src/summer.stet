@@ -6,7 +6,7 @@ import ./river { SiteId, mouth }
 
 pub const packed_meals = 150
 pub const packed_stakes = 3
-pub const packed_troughs = 2  // A shaft takes the nails of one.
+pub const packed_nail_bags = 2  // A trough or a shaft takes one.
 
 pub type Days = Int where it >= 1
 
@@ -24,7 +24,7 @@ pub type Refusal =
   | out_of_stakes
   | not_staked
   | already_built
-  | out_of_nails
+  | no_nails_for_trough
   | already_trenched
   | not_struck
   | already_sunk
@@ -91,7 +91,7 @@ fn Prospector.has_struck(self, site: SiteId) -> Bool {
 }
 
 // How many more troughs or shafts there are nails for.
-pub fn Prospector.nails_left(self) -> Int { packed_troughs - @troughs.size - @shafts.size }
+pub fn Prospector.nail_bags_left(self) -> Int { packed_nail_bags - @troughs.size - @shafts.size }
 
 pub fn Prospector.heavy_days_left(self) -> Int { @meals / heavy_day_meals }
 
@@ -100,7 +100,8 @@ pub fn Prospector.is_out_of_food(self) -> Bool { @meals == 0 }
 pub type Summer { pub readonly field: Goldfield, pub readonly you: Prospector }
   claim @you.site < @field.deposits.size
   claim @you.meals <= packed_meals
-  claim @you.claims.size <= packed_stakes and @you.troughs.size + @you.shafts.size <= packed_troughs
+  claim @you.claims.size <= packed_stakes
+    and @you.troughs.size + @you.shafts.size <= packed_nail_bags
 
   // The pouch holds exactly what has left the gravel and the veins.
   claim @you.pouch_weight() == @field.recovered_weight()
@@ -170,11 +171,11 @@ fn Summer.refusal(self, work: Work) -> Refusal? {
     :stake if @you.claims.size == packed_stakes => :out_of_stakes
     :build | :dig(_) | :shaft if not is_staked => :not_staked
     :build if @you.troughs.has(@you.site) => :already_built
-    :build if @you.nails_left() == 0 => :out_of_nails
+    :build if @you.nail_bags_left() == 0 => :no_nails_for_trough
     :trench if @you.trench_at(@you.site) is not none => :already_trenched
     :shaft if not @you.has_struck(@you.site) => :not_struck
     :shaft if @you.shafts.has(@you.site) => :already_sunk
-    :shaft if @you.nails_left() == 0 => :no_nails_for_shaft
+    :shaft if @you.nail_bags_left() == 0 => :no_nails_for_shaft
     :mine(_) if not @you.shafts.has(@you.site) => :no_shaft
     else => none
   }
@@ -251,10 +252,10 @@ spec fn Summer.has_mined(self, earlier: Summer, days: Int) -> Bool {
   first = earlier.you.minings.size
   @you.minings.size == first + days
     and earlier.you.minings.is_prefix_of(@you.minings)
-    and @field.is_quarried(earlier.field, site, :shaft, days)
+    and @field.is_quarried(earlier.field, site, :mining, days)
     and every day in 0..days {
       mining = @you.minings[first + day]
-      mining.site == site and earlier.field.rock_pays(site, :shaft, day, mining.gold)
+      mining.site == site and earlier.field.rock_pays(site, :mining, day, mining.gold)
     }
 }
 
@@ -392,7 +393,7 @@ fn Summer.mine_one_day(edit self) {
   claim @has_mined(old self, 1)
   claim @you == Prospector { ..old @you, minings: @you.minings }
 
-  gold = @field.quarry(@you.site, :shaft)
+  gold = @field.quarry(@you.site, :mining)
   @you.minings.push(Mining { site: @you.site, gold })
 }
 

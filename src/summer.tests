@@ -43,7 +43,7 @@ test "work is refused for the right reason" {
     :walk(2),
     :stake,
     :build,
-  ]) fails :out_of_nails
+  ]) fails :no_nails_for_trough
   expect after([:trench, :stake, :dig(48), :trench]) fails :already_trenched
   expect after([:stake, :dig(49), :trench]) fails :too_few_meals
   expect after([:stake, :dig(50)]) fails :too_few_meals

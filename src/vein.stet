@@ -6,10 +6,10 @@ import ./river { SiteId }
 const stored_floods = 100
 
 // Cutting a trench, or a day's mining down a shaft.
-pub type Quarrying = trench | shaft
+pub type Quarrying = trench | mining
 
 const trench_parts = 100
-const shaft_parts = 10
+const mining_parts = 10
 
 pub type Vein {
   pub readonly site: SiteId,
@@ -47,7 +47,7 @@ spec fn Vein.grains_after(self, quarrying: Quarrying, times: Int) -> Int {
   left = @grains_after(quarrying, times - 1)
   match quarrying {
     :trench => left - left / 100
-    :shaft => left - left / 10
+    :mining => left - left / 10
   }
 }
 
@@ -67,7 +67,7 @@ pub fn Vein.quarry(edit self, quarrying: Quarrying) -> Gold {
 
   found = match quarrying {
     :trench => @left.one_in(trench_parts)
-    :shaft => @left.one_in(shaft_parts)
+    :mining => @left.one_in(mining_parts)
   }
 
   @left = @left.minus(found)
@@ -77,10 +77,10 @@ pub fn Vein.quarry(edit self, quarrying: Quarrying) -> Gold {
 
 expect Vein(0, Gold { coarse: 64, flakes: 64, specks: 128 }).left == Gold { coarse: 8192 }
 
-test "a trench and a shaft each take their share of what's left, rounded down" {
+test "a trench and a day's mining each take their share of what's left, rounded down" {
   var vein = Vein(0, Gold { coarse: 64, flakes: 64, specks: 128 })
   expect vein.quarry(:trench) == Gold { coarse: 81 }
-  expect vein.quarry(:shaft) == Gold { coarse: 811 }
-  expect vein.quarry(:shaft) == Gold { coarse: 730 }
+  expect vein.quarry(:mining) == Gold { coarse: 811 }
+  expect vein.quarry(:mining) == Gold { coarse: 730 }
   expect vein.recovered == Gold { coarse: 1622 } and vein.left == Gold { coarse: 6570 }
 }

@@ -1,12 +1,10 @@
 // The rules of a summer: what the player may do, what it costs, and what goes in the notebook.
+part prospector, work_spec
+
 import ./deposit { Patch, Washing }
 import ./gold { Gold, Texture }
 import ./goldfield { Goldfield, Rock }
 import ./river { SiteId, mouth }
-
-pub const packed_meals = 150
-pub const packed_stakes = 3
-pub const packed_nail_bags = 2  // A trough or a shaft takes one.
 
 pub type Days = Int where it >= 1
 
@@ -37,65 +35,6 @@ pub const heavy_day_meals = 3
 pub const build_days = 3
 pub const trench_days = 1
 pub const shaft_days = 3
-
-pub data Sample { site: SiteId, patch: Patch, gold: Gold, texture: Texture? }
-  // A pan's look fits its grains. They don't tell whether it was near enough a vein to be rough.
-  where texture == gold.texture(may_be_rough: texture == :rough)
-
-pub data Digging { site: SiteId, washing: Washing, gold: Gold }  // One day's.
-
-pub data Trench { site: SiteId, rock: Rock, gold: Gold }
-
-pub data Mining { site: SiteId, gold: Gold }  // One day's.
-
-// All that the player has and knows.
-pub data Prospector {
-  site: SiteId = mouth,
-  meals: Size = packed_meals,
-  half_days: Size = 0,
-  claims: List<SiteId> = [],
-  troughs: List<SiteId> = [],
-  shafts: List<SiteId> = [],
-  samples: List<Sample> = [],
-  diggings: List<Digging> = [],
-  trenches: List<Trench> = [],
-  minings: List<Mining> = [],
-}
-
-pub spec fn Prospector.pouch_weight(self) -> Int {
-  @samples.sum(sample => sample.gold.weight())
-    + @diggings.sum(digging => digging.gold.weight())
-    + @trenches.sum(trench => trench.gold.weight())
-    + @minings.sum(mining => mining.gold.weight())
-}
-
-pub fn Prospector.pouch_mg(self) -> Int {
-  claim result == @pouch_weight()
-
-  @samples.sum(sample => sample.gold.mg())
-    + @diggings.sum(digging => digging.gold.mg())
-    + @trenches.sum(trench => trench.gold.mg())
-    + @minings.sum(mining => mining.gold.mg())
-}
-
-pub fn Prospector.samples_at(self, site: SiteId) -> List<Sample> {
-  @samples.filter(sample => sample.site == site)
-}
-
-pub fn Prospector.trench_at(self, site: SiteId) -> Trench? {
-  @trenches.first_where(trench => trench.site == site)
-}
-
-fn Prospector.has_struck(self, site: SiteId) -> Bool {
-  @trenches.any(trench => trench.site == site and trench.rock != :barren)
-}
-
-// How many more troughs or shafts there are nails for.
-pub fn Prospector.nail_bags_left(self) -> Int { packed_nail_bags - @troughs.size - @shafts.size }
-
-pub fn Prospector.heavy_days_left(self) -> Int { @meals / heavy_day_meals }
-
-pub fn Prospector.is_out_of_food(self) -> Bool { @meals == 0 }
 
 pub type Summer { pub readonly field: Goldfield, pub readonly you: Prospector }
   claim @you.site < @field.deposits.size
@@ -179,84 +118,6 @@ fn Summer.refusal(self, work: Work) -> Refusal? {
     :mine(_) if not @you.shafts.has(@you.site) => :no_shaft
     else => none
   }
-}
-
-// The meals that work costs, written out from README.md.
-spec fn Summer.price(self, work: Work) -> Int {
-  match work {
-    :walk(to) => @field.river.walk_length(@you.site, to)
-    :pan(_) | :stake => 1
-    :build | :shaft => 9
-    :dig(days) | :mine(days) => 3 * days
-    :trench => 3
-  }
-}
-
-// Whether the rules allow this work, if there's food for it.
-spec fn Prospector.may(self, work: Work) -> Bool {
-  match work {
-    :walk(to) => to != @site
-    :pan(_) => true
-    :stake => not @claims.has(@site) and @claims.size < 3
-    :build => @claims.has(@site) and not @troughs.has(@site) and @troughs.size + @shafts.size < 2
-    :dig(_) => @claims.has(@site)
-    :trench => every trench in @trenches { trench.site != @site }
-    :shaft => @claims.has(@site)
-      and (any trench in @trenches { trench.site == @site and trench.rock != :barren })
-      and not @shafts.has(@site)
-      and @troughs.size + @shafts.size < 2
-    :mine(_) => @shafts.has(@site)
-  }
-}
-
-// Whether one patch has been panned since `earlier`, and the grains that left it are a new sample.
-spec fn Summer.has_panned(self, earlier: Summer, patch: Patch) -> Bool {
-  site = earlier.you.site
-  sample = @you.samples.last() else return false
-  @you.samples == earlier.you.samples + [sample]
-    and sample == Sample { site, patch, gold: sample.gold, texture: sample.texture }
-    and @field.looks(site, sample.gold, sample.texture)
-    and @field.is_washed(earlier.field, site, :pan(patch), 1)
-    and earlier.field.deposits[site].left_in(patch)
-      .splits_into(@field.deposits[site].left_in(patch), sample.gold)
-}
-
-// Whether one site has been dug for `days` since `earlier`, and each day's pay is a new digging.
-spec fn Summer.has_dug(self, earlier: Summer, days: Int) -> Bool {
-  site = earlier.you.site
-  washing: Washing = if earlier.you.troughs.has(site) { :trough } else { :by_hand }
-  first = earlier.you.diggings.size
-  @you.diggings.size == first + days
-    and earlier.you.diggings.is_prefix_of(@you.diggings)
-    and @field.is_washed(earlier.field, site, washing, days)
-    and every day in 0..days {
-      digging = @you.diggings[first + day]
-      digging == Digging { site, washing, gold: digging.gold }
-        and digging.gold.weight() == earlier.field.deposits[site].pay(washing, day)
-    }
-}
-
-// Whether one trench has been cut since `earlier`, and its record has what it found and took.
-spec fn Summer.has_trenched(self, earlier: Summer) -> Bool {
-  site = earlier.you.site
-  trench = @you.trenches.last() else return false
-  @you.trenches == earlier.you.trenches + [trench]
-    and trench.site == site
-    and @field.is_quarried(earlier.field, site, :trench, 1)
-    and earlier.field.rock_pays(site, :trench, 0, trench.gold)
-}
-
-// Whether one vein has been mined for `days` since `earlier`, and each day's pay is a new mining.
-spec fn Summer.has_mined(self, earlier: Summer, days: Int) -> Bool {
-  site = earlier.you.site
-  first = earlier.you.minings.size
-  @you.minings.size == first + days
-    and earlier.you.minings.is_prefix_of(@you.minings)
-    and @field.is_quarried(earlier.field, site, :mining, days)
-    and every day in 0..days {
-      mining = @you.minings[first + day]
-      mining.site == site and earlier.field.rock_pays(site, :mining, day, mining.gold)
-    }
 }
 
 pub fn Summer.perform(edit self, work: Work) {

@@ -1,5 +1,5 @@
 // Answers each line that the player types. It uses no ports.
-part secrecy, undoing
+part notebook_proof, secrecy, undoing
 
 import ./autumn
 import ./deposit { Patch }
@@ -132,16 +132,4 @@ fn with_status(text: Str, river: River, you: Prospector) -> Text {
 
 pub fn Game.ending(self) -> Text {
   "{autumn.report(Summer(@seed), @summer)}\n\nTo try this river again, run with --seed {@seed}"
-}
-
-// Proves that the notebook is drawn from all of the player's own work, and that opening it changes
-// nothing. Nothing calls it. The same claims on `obey` would make the secrecy proof much slower.
-pub fn notebook_shows_own_work(edit game: Game) -> ProofOnly<Bool> {
-  claim result
-  claim game == old game
-
-  map = notebook.map(game.summer.field.river, game.summer.you)
-  notes = notebook.notes(game.summer.field.river, game.summer.you)
-  shows_both = game.obey(:map).starts_with(map) and game.obey(:notes) == notes
-  proof_only(shows_both)
 }

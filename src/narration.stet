@@ -125,10 +125,17 @@ pub fn outcome(river: River, you: Prospector, work: Work) -> Text {
     :stake =>
       "You drive a stake and carve your name on it. {river.label(you.site)} is yours to dig."
     :build => "After {build_days} days of sawing and hammering, water runs down your trough."
-    :dig(days) => dug(you, days)
+    :dig(days) => {
+      tool = if you.troughs.has(you.site) { "through the trough" } else { "by hand" }
+      yields = you.diggings.last_items(days).map(day => day.gold.mg())
+      days_worked(yields, work: "dig", recover: "wash", how: tool)
+    }
     :trench => trenched(river, you.trenches.last() else panic("a trench is recorded"))
     :shaft => "After {shaft_days} days of blasting and timbering, your shaft is down to the ore."
-    :mine(days) => mined(you, days)
+    :mine(days) => {
+      yields = you.minings.last_items(days).map(day => day.gold.mg())
+      days_worked(yields, work: "mine", recover: "crush", how: "from the ore")
+    }
   }
 }
 
@@ -163,25 +170,12 @@ fn panned(sample: Sample) -> Text {
   "{start}\n{paragraph("{glint(mg)}: {grains(sample.gold)}. In all, {mg} mg.")}\n{impression(texture)}"
 }
 
-fn dug(you: Prospector, days: Size) -> Text {
-  tool = if you.troughs.has(you.site) { "through the trough" } else { "by hand" }
-  yields = you.diggings.last_items(days).map(digging => digging.gold.mg())
-  total = weight(yields.sum())
-  day_by_day("You dig for {days.with_noun("day", "days")}, and wash {total} {tool}.", yields)
-}
-
-fn mined(you: Prospector, days: Size) -> Text {
-  yields = you.minings.last_items(days).map(mining => mining.gold.mg())
-  total = weight(yields.sum())
-  day_by_day(
-    "You mine for {days.with_noun("day", "days")}, and crush {total} from the ore.",
-    yields,
-  )
-}
-
-// Follows the summary of some days' work with what each of them paid, in milligrams.
-fn day_by_day(take text: Text, yields: [Int]) -> Text {
-  if yields.size > 1 and yields.sum() > 0 {
+// Tells of some days of digging or mining. `yields` is what each of them paid, in milligrams.
+fn days_worked(yields: [Int], work: Str, recover: Str, how: Str) -> Text {
+  days = yields.size.with_noun("day", "days")
+  total = yields.sum()
+  var text = "You {work} for {days}, and {recover} {weight(total)} {how}."
+  if yields.size > 1 and total > 0 {
     text.add(" Day by day: {yields.map(mg => weight(mg)).join(", ")}.")
   }
 

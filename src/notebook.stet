@@ -84,7 +84,7 @@ fn pan_table(river: River, you: Prospector) -> Text? {
     if you.samples_at(id).is_empty() and not you.claims.has(id) { continue }
     var row: List<Text> = ["{site.label()}{claim_mark(you, id)}", site.ground.title]
     for patch in Patch.all { row.push(latest_pan(you, id, patch)) }
-    row.push(total_dug(you, id))
+    row.push(total_pay(you.diggings.filter(day => day.site == id).map(day => day.gold)))
     rows.push(row)
   }
 
@@ -98,28 +98,19 @@ fn latest_pan(you: Prospector, site: SiteId, patch: Patch) -> Text {
   "{sample.gold.mg()} mg {texture.name}"
 }
 
-fn total_dug(you: Prospector, site: SiteId) -> Text {
-  days = you.diggings.filter(digging => digging.site == site)
-  if days.is_empty() { "-" } else { weight(days.sum(day => day.gold.mg())) }
-}
-
 fn trench_table(river: River, you: Prospector) -> Text? {
   var rows: List<List<Text>> = [["Site", "Found", "Picked", "Mined"]]
   for id, site in river.sites {
     trench = you.trench_at(id) else continue
     picked = if trench.rock == :barren { "-" } else { weight(trench.gold.mg()) }
-    rows.push([
-      "{site.label()}{claim_mark(you, id)}",
-      trench.rock.title,
-      picked,
-      total_mined(you, id),
-    ])
+    mined = total_pay(you.minings.filter(day => day.site == id).map(day => day.gold))
+    rows.push(["{site.label()}{claim_mark(you, id)}", trench.rock.title, picked, mined])
   }
 
   titled_table("Your trenches:", rows)
 }
 
-fn total_mined(you: Prospector, site: SiteId) -> Text {
-  days = you.minings.filter(mining => mining.site == site)
-  if days.is_empty() { "-" } else { weight(days.sum(day => day.gold.mg())) }
+// What some days of digging or mining paid in all, or a dash if there were none.
+fn total_pay(days: [Gold]) -> Text {
+  if days.is_empty() { "-" } else { weight(days.sum(gold => gold.mg())) }
 }

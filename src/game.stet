@@ -18,13 +18,9 @@ pub type Game {
   claim if @undo_point is some(earlier) { has_same_gold(earlier, @summer) }
   claim if @undo_point is some(earlier) { earlier.you.meals > @summer.you.meals }
 
-// Whether the ground, the pouch and the record of every pan, dig, trench and mining are the same.
+// Whether the ground, the pouch and the record of all that the player has found are the same.
 spec fn has_same_gold(one: Summer, other: Summer) -> Bool {
-  one.field == other.field
-    and one.you.samples == other.you.samples
-    and one.you.diggings == other.you.diggings
-    and one.you.trenches == other.you.trenches
-    and one.you.minings == other.you.minings
+  one.field == other.field and one.you.has_found_like(other.you)
 }
 
 pub fn Game.new(seed: u32) -> Game { Game { seed, summer: Summer(seed) } }

@@ -29,6 +29,15 @@ pub data Prospector {
   minings: List<Mining> = [],
 }
 
+// Whether the record of every pan, dig, trench and mining is the same. The proofs of undo and of
+// secrecy both rest on this, so a new kind of find belongs here.
+pub spec fn Prospector.has_found_like(self, other: Prospector) -> Bool {
+  @samples == other.samples
+    and @diggings == other.diggings
+    and @trenches == other.trenches
+    and @minings == other.minings
+}
+
 pub spec fn Prospector.pouch_weight(self) -> Int {
   @samples.sum(sample => sample.gold.weight())
     + @diggings.sum(digging => digging.gold.weight())

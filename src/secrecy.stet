@@ -39,10 +39,7 @@ spec fn Game.has_worked_like(self, other: Game) -> Bool {
 }
 
 spec fn Game.has_found_like(self, other: Game) -> Bool {
-  @summer.you.samples == other.summer.you.samples
-    and @summer.you.diggings == other.summer.you.diggings
-    and @summer.you.trenches == other.summer.you.trenches
-    and @summer.you.minings == other.summer.you.minings
+  @summer.you.has_found_like(other.summer.you)
 }
 
 // Besides its answers, these are all that main asks of a game before autumn.

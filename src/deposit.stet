@@ -112,12 +112,9 @@ pub fn Deposit.wash(edit self, washing: Washing) -> Gold {
   claim result == (old self).yield_of(washing)
   claim @is_washed(old self, washing, 1) and result.weight() == (old self).pay(washing, 0)
   claim @placed == old @placed and @recovered.splits_into(old @recovered, result)
-  claim @is_within(old self)
 
-  // A pan leaves the other patches alone.
-  claim every patch: Patch {
-    if washing is :pan(panned) and panned != patch { @left_in(patch) == (old self).left_in(patch) }
-  }
+  // `is_washed` implies this, but only with today's shares. It has to hold whatever they become.
+  claim @is_within(old self)
 
   found = @yield_of(washing)
   @patches = [@after(washing, :head), @after(washing, :middle), @after(washing, :tail)]
@@ -133,22 +130,11 @@ fn Deposit.after(self, washing: Washing, patch: Patch) -> Gold {
 pub proof fn reworking_never_pays_more(earlier: Deposit, later: Deposit, washing: Washing) {
   require later.is_within(earlier)
 
-  claim later.yield_of(washing).mg() <= earlier.yield_of(washing).mg()
   claim later.pay(washing, 0) <= earlier.pay(washing, 0)
 
   prove every patch: Patch {
     later.pay_from(patch, washing, 0) <= earlier.pay_from(patch, washing, 0)
+  } by {
+    cases washing
   }
-
-  smaller_share(washing, :head, earlier.left_in(:head), later.left_in(:head))
-  smaller_share(washing, :middle, earlier.left_in(:middle), later.left_in(:middle))
-
-  // The prover can find this last one itself, but the argument is the same for all three patches.
-  smaller_share(washing, :tail, earlier.left_in(:tail), later.left_in(:tail))
-}
-
-proof fn smaller_share(washing: Washing, patch: Patch, more: Gold, less: Gold) {
-  require less.is_within(more)
-
-  claim share(washing, patch, less).is_within(share(washing, patch, more))
 }

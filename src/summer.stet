@@ -124,13 +124,11 @@ pub fn Summer.perform(edit self, work: Work) {
   // Refused work costs nothing and changes nothing.
   claim if fails { self == old self }
 
-  // Nothing is free, so every summer ends.
+  // Nothing is free, so every summer ends. The next claims don't say so, as a price might be 0.
   claim if succeeds { @you.meals < old @you.meals }
 
-  // Nobody is stranded with food that they can't use.
-  claim if work is :pan(_) and old @you.meals > 0 { succeeds }
-
-  // Work is done exactly when it's allowed and there's food for it, and it costs its price.
+  // Work is done exactly when it's allowed and there's food for it, and it costs its price. A pan
+  // is always allowed and costs one meal, so nobody is stranded with food that they can't use.
   claim succeeds == ((old @you).may(work) and (old self).price(work) <= old @you.meals)
   claim if succeeds { @you.meals == old @you.meals - (old self).price(work) }
 

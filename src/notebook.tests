@@ -97,7 +97,7 @@ fn Pan.sample(self) -> Sample {
   Sample { site: @site, patch: :head, gold, texture: gold.texture(may_be_rough: @is_near_vein) }
 }
 
-// The map's rule, written out from NOTES.md.
+// The map's rule, written out from README.md and NOTES.md.
 fn expected_reading(samples: [Sample]) -> Text {
   if samples.is_empty() { return "" }
   mg = samples.sum(sample => sample.gold.mg())

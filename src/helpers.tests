@@ -18,7 +18,7 @@ pub fn play(seed: u32, orders: Str) -> Played {
 
 pub fn Played.last_answer(self) -> Text { @answers[@answers.size - 1] }
 
-// All the answers and then autumn, with a blank line after each, as main prints them.
+// All the answers and then autumn, with blank lines between them, as main prints them.
 pub fn Played.transcript(self) -> Text { "{@answers.join("\n\n")}\n\n{@game.ending()}" }
 
 // Generated orders seldom stake before they dig, find a vein or last a summer. These mostly do.
